@@ -31,9 +31,6 @@ fn parse_coordinate(text: Str) -> Int {
 pub fn Point.plus(self, other: Point) -> Point { Point { x: @x + other.x, y: @y + other.y } }
 pub fn Point.minus(self, other: Point) -> Point { Point { x: @x - other.x, y: @y - other.y } }
 
-// Sorts points as a page is read: from the top down, and then from left to right.
-pub fn Point.reading_order(self) -> (Int, Int) { (@y, @x) }
-
 pub fn is_straight_or_diagonal(from: Point, to: Point) -> Bool {
   step = to.minus(from)
   step.x == 0 or step.y == 0 or step.x == step.y or step.x == -step.y

@@ -11,6 +11,12 @@ pub fn Spot.at(point: Point) -> Spot {
   Spot { x: point.x * spots_per_unit, y: point.y * spots_per_unit }
 }
 
+pub fn Spot.plus(self, other: Spot) -> Spot { Spot { x: @x + other.x, y: @y + other.y } }
+pub fn Spot.minus(self, other: Spot) -> Spot { Spot { x: @x - other.x, y: @y - other.y } }
+
+// Sorts spots as a page is read: from the top down, and then from left to right.
+pub fn Spot.reading_order(self) -> (Int, Int) { (@y, @x) }
+
 pub Spot is Shown {
   fn text(self) -> Text {
     "{decimal(@x, spots_per_unit)},{decimal(@y, spots_per_unit)}"
