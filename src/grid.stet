@@ -88,17 +88,20 @@ pub fn Edge.moved(self, pose: Pose, shift: Point) -> Edge {
 // The smallest upright rectangle around something.
 pub data Frame { top_left: Point, bottom_right: Point }
 
-// The edges have to form closed loops, so that each one's end is another's start.
-pub fn Frame.around(edges: [Edge]) -> Frame {
-  require not edges.is_empty()
+pub fn Frame.around(points: [Point]) -> Frame {
+  require not points.is_empty()
 
-  var low = edges[0].from, high = edges[0].from
-  for edge in edges {
-    low = Point { x: min(low.x, edge.from.x), y: min(low.y, edge.from.y) }
-    high = Point { x: max(high.x, edge.from.x), y: max(high.y, edge.from.y) }
+  var low = points[0], high = points[0]
+  for point in points {
+    low = Point { x: min(low.x, point.x), y: min(low.y, point.y) }
+    high = Point { x: max(high.x, point.x), y: max(high.y, point.y) }
   }
 
   Frame { top_left: low, bottom_right: high }
+}
+
+pub fn Frame.posed(self, pose: Pose) -> Frame {
+  Frame.around([pose.apply(@top_left), pose.apply(@bottom_right)])
 }
 
 pub fn Frame.width(self) -> Int { @bottom_right.x - @top_left.x }

@@ -47,6 +47,11 @@ pub fn overlay(layers: [List<Edge>]) -> List<Patch> {
   patches.values()
 }
 
+// Returns all that the edges wind around.
+pub fn enclosed(edges: List<Edge>) -> Region {
+  Region { trapezoids: overlay([edges]).flat_map(patch => patch.region.trapezoids) }
+}
+
 fn sides_of(layers: [List<Edge>]) -> List<Side> {
   var sides = List<Side>()
   for layer, edges in layers {

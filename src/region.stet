@@ -11,6 +11,12 @@ pub fn Spot.at(point: Point) -> Spot {
   Spot { x: point.x * spots_per_unit, y: point.y * spots_per_unit }
 }
 
+pub fn Spot.point(self) -> Point {
+  require @x % spots_per_unit == 0, @y % spots_per_unit == 0
+
+  Point { x: @x / spots_per_unit, y: @y / spots_per_unit }
+}
+
 pub fn Spot.plus(self, other: Spot) -> Spot { Spot { x: @x + other.x, y: @y + other.y } }
 pub fn Spot.minus(self, other: Spot) -> Spot { Spot { x: @x - other.x, y: @y - other.y } }
 

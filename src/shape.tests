@@ -1,0 +1,59 @@
+import ./model { Scribble }
+import ./region { Spot }
+
+fn shape(corners: Str) -> Shape {
+  Shape.new(corners.words().map(word => Point.parse(word) catch _ { panic("a bad corner") }))
+}
+
+fn area(of: Shape) -> Text { "{of.region.area()}" }
+
+test "an outline may go either way, and may end where it began" {
+  expect area(shape(each("0,0 3,0 0,3", "0,3 3,0 0,0", "0,0 3,0 0,3 0,0"))) == "4.5"
+}
+
+test "a bad outline is refused" {
+  expect shape("0,0 1,0") fails :too_few_corners
+  expect shape("0,0 2,0 0,1") fails :off_the_grid(Point { x: 2, y: 0 }, Point { x: 0, y: 1 })
+  expect shape("0,0 1,0 2,0") fails :no_area
+  expect shape("0,0 1,1 1,0 0,1") fails :crosses_itself
+  expect shape("0,0 1,0 0,1 0,0 1,0 0,1") fails :crosses_itself
+}
+
+test "holes have to be inside, and parts outside" {
+  ring = shape("0,0 5,0 5,5 0,5").with_hole(shape("1,1 4,1 4,4 1,4"))
+  expect area(ring) == "16" and ring.is_joined()
+  expect ring.with_hole(shape(each("4,4 6,4 4,6", "2,2 3,2 2,3"))) fails :hole_sticks_out
+  expect ring.with_part(shape("4,4 6,4 4,6")) fails :part_overlaps
+  expect ring.with_hole(ring) fails :no_area
+
+  with_island = ring.with_part(shape("2,2 3,2 2,3"))
+  expect area(with_island) == "16.5" and not with_island.is_joined()
+  expect ring.with_part(shape("5,0 6,0 5,1")).is_joined()
+  expect not ring.with_part(shape("5,5 6,5 5,6")).is_joined()
+}
+
+test "a piece is placed by the top left corner of what's left of it" {
+  // The hole cuts off the left side.
+  piece = shape("0,0 3,0 3,1 0,1").with_hole(shape("0,0 1,0 1,1 0,1"))
+  placed = shape_within(piece.placed(Pose { turn: :quarter }, Point { x: 7, y: -2 }), :no_area)
+  expect placed.frame
+    == Frame { top_left: Point { x: 7, y: -2 }, bottom_right: Point { x: 8, y: 0 } }
+}
+
+test "an accepted shape covers each triangle once or not at all, in every pose" (
+  outline: Scribble,
+  hole: Scribble,
+  pose: Pose,
+) {
+  whole = Shape.new(model.scribbled(outline)) catch _ { return }
+  cut = whole.with_hole(Shape.new(model.scribbled(hole))) catch _ { whole }
+  spots = model.triangles(-1, 5)
+  for spot in spots {
+    expect model.winding(cut.edges, spot) == Int(cut.region.has(spot))
+  }
+
+  placed = cut.placed(pose, Point { x: 0, y: 0 })
+  depths = spots.map(spot => model.winding(placed, spot))
+  expect depths.all(depth => depth is 0 | 1)
+  expect depths.sum() == spots.count(spot => cut.region.has(spot))
+}
