@@ -1,0 +1,121 @@
+// Reads a booklet, which has one set of pieces and the pictures to build from them.
+import ./lines { Mistake, Word }
+import ./puzzle { Picture, Piece, Puzzle }
+import ./shape { Shape }
+
+pub data Booklet { pieces: List<Piece>, allows_flips: Bool, pictures: List<Picture> }
+
+pub fn Booklet.puzzle(self, picture: Picture) -> Puzzle {
+  Puzzle { pieces: @pieces, allows_flips: @allows_flips, picture }
+}
+
+pub fn parse(text: Str) -> Booklet {
+  var pieces = List<Piece>(), pictures = List<Picture>(), allows_flips: Bool? = none
+  var piece_names = Set<Text>(), picture_names = Set<Text>()
+  for entry in entries(text) {
+    keyword = entry.words[0]
+    match keyword.text {
+      "flips" => {
+        if allows_flips is not none { fail keyword.mistake("there's already a line for flips") }
+        allows_flips = entry.yes_or_no()
+      }
+      "piece" => {
+        (names, shape) = entry.named_shape(edit piece_names)
+        if not shape.is_joined() { fail keyword.mistake("the piece falls into separate parts") }
+        for name in names { pieces.push(Piece { name, shape }) }
+      }
+      "picture" => {
+        (names, shape) = entry.named_shape(edit picture_names)
+        [name] = names else fail keyword.mistake("a picture's name has to be one word")
+        pictures.push(Picture { name, shape })
+      }
+      "hole" | "part" => fail keyword.mistake("a {keyword.text} has to follow a piece or a picture")
+      else => fail keyword.mistake(
+        "expected flips, piece, picture, hole or part, but found {keyword.quoted()}"
+      )
+    }
+  }
+
+  if pieces.is_empty() {
+    fail Mistake { line: none, message: "the booklet has no pieces" }
+  }
+
+  if pictures.is_empty() {
+    fail Mistake { line: none, message: "the booklet has no pictures" }
+  }
+
+  Booklet { pieces, allows_flips: allows_flips else false, pictures }
+}
+
+// A statement, and the `hole` and `part` statements that follow it. Each starts with its keyword.
+data Entry { words: List<Word>, changes: List<List<Word>> = [] }
+
+fn entries(text: Str) -> List<Entry> {
+  var found = List<Entry>()
+  for words in statements(text) {
+    if words[0].text is "hole" | "part"
+        and found.last() is some(last)
+        and last.words[0].text is "piece" | "picture" {
+      found[found.size - 1].changes.push(words)
+    } else {
+      found.push(Entry { words })
+    }
+  }
+
+  found
+}
+
+// A line that starts with a corner continues the one before it.
+fn statements(text: Str) -> List<List<Word>> {
+  var found = List<List<Word>>()
+  for words in lines.split(text) {
+    if words[0].looks_like_point() and not found.is_empty() {
+      found[found.size - 1].extend(words)
+    } else {
+      found.push(words)
+    }
+  }
+
+  found
+}
+
+fn Entry.yes_or_no(self) -> Bool {
+  match @words[1..].map(word => word.text) {
+    ["yes"] => true
+    ["no"] => false
+    else => fail @words[0].mistake("expected \"flips yes\" or \"flips no\"")
+  }
+}
+
+fn Entry.named_shape(self, edit taken: Set<Text>) -> (List<Text>, Shape) {
+  keyword = @words[0]
+  first_corner = @words.find_where(word => word.looks_like_point()) else @words.size
+  names = @words[1..first_corner].map(word => word.name())
+  if names.is_empty() { fail keyword.mistake("a {keyword.text} needs a name") }
+  for name in names {
+    if taken.has(name) {
+      fail keyword.mistake("there's already a {keyword.text} called {name}")
+    }
+
+    taken.add(name)
+  }
+
+  var built = outline(keyword, @words[first_corner..])
+  for change in @changes {
+    other = outline(change[0], change[1..])
+    built = (if change[0].text == "hole" {
+      built.with_hole(other)
+    } else {
+      built.with_part(other)
+    }) catch e {
+      fail change[0].mistake(e.message())
+    }
+  }
+
+  (names, built)
+}
+
+fn outline(keyword: Word, corners: [Word]) -> Shape {
+  points = corners.map(word => word.point())
+  Shape.new(points) catch e { fail keyword.mistake(e.message()) }
+}

@@ -1,0 +1,71 @@
+import tasks
+
+const sample = """
+  # A comment
+  flips yes
+  piece left right 0,0 1,0 0,1  # Two of the same
+  piece ring 0,0 3,0
+    3,3 0,3
+    hole 1,1 2,1 2,2 1,2
+  picture Häuser-2 0,0 3,0 3,3 0,3
+    part 5,5 6,5 5,6
+  """
+
+test "a booklet has pieces, pictures and a rule for flips" {
+  booklet = parse(each(sample, "\u{feff}" + sample.replace("\n", "\r\n")))
+  expect booklet.allows_flips
+  expect booklet.pieces.map(piece => "{piece.name} {piece.shape.region.area()}")
+    == ["left 0.5", "right 0.5", "ring 8"]
+  expect booklet.pictures.map(picture => "{picture.name} {picture.shape.region.area()}")
+    == ["Häuser-2 9.5"]
+}
+
+test "flips aren't allowed unless the booklet says so" {
+  expect not parse(sample.replace("flips yes", each("", "flips no"))).allows_flips
+}
+
+fn mistake_in(text: Str) -> Text {
+  _ = parse(text) catch e { return "{e.line else 0}: {e.message}" }
+  "none"
+}
+
+test "each mistake names its line" {
+  piece = "piece a 0,0 1,0 0,1\n"
+  for (text, expected) in [
+    ("", "0: the booklet has no pieces"),
+    (piece[..], "0: the booklet has no pictures"),
+    ("\npeace a", "2: expected flips, piece, picture, hole or part, but found \"peace\""),
+    ("0,0 1,1", "1: expected flips, piece, picture, hole or part, but found \"0,0\""),
+    ("flips maybe", "1: expected \"flips yes\" or \"flips no\""),
+    ("flips no\nflips no", "2: there's already a line for flips"),
+    ("flips no\nhole 0,0 1,0 0,1", "2: a hole has to follow a piece or a picture"),
+    ("piece 0,0 1,0 0,1", "1: a piece needs a name"),
+    ("piece a a 0,0 1,0 0,1", "1: there's already a piece called a"),
+    (
+      "piece a 0.0 1,0 1,1 0,1",
+      "1: a name may only have letters, digits, - and _, but found \"0.0\"",
+    ),
+    ("picture big cat 0,0 1,0 0,1", "1: a picture's name has to be one word"),
+    ("piece a", "1: an outline needs at least three corners"),
+    ("piece a 0,0 1,0\n0,0.5", "2: expected two whole numbers such as 3,-1, but found \"0,0.5\""),
+    (
+      "piece a 0,0 1,0 0,200000000",
+      "1: \"0,200000000\" has a coordinate beyond 100,000,000 either way",
+    ),
+    ("piece a 0,0 2,0 0,1", "1: the edge from 2,0 to 0,1 is neither straight nor diagonal"),
+    ("piece a 0,0 1,0 0,1\nhole 0,0 2,0 0,2", "2: the hole isn't all inside the shape"),
+    ("piece a 0,0 1,0 0,1\npart 1,0 2,0 1,1", "1: the piece falls into separate parts"),
+  ] {
+    expect mistake_in(text) == expected
+  }
+}
+
+test "a damaged booklet doesn't crash or hang the reader" (position: u16, new_byte: u8?) {
+  var input = copy sample.bytes
+  index = Int(position) % input.size
+  if new_byte is some(byte) { input[index] = byte } else { input.truncate(index) }
+  _ = tasks.isolated(
+    limits: tasks.Limits { cpu: :total(1s), memory: 1 << 28 },
+    () => mistake_in(input.utf8_lossy()),
+  )
+}

@@ -1,0 +1,22 @@
+// A set of pieces, a picture to build from them, and the places where pieces are put.
+import ./grid { Edge, Point, Pose }
+import ./region { Area }
+import ./shape { Shape }
+
+pub data Piece { name: Text, shape: Shape }
+pub data Picture { name: Text, shape: Shape }
+pub data Puzzle { pieces: List<Piece>, allows_flips: Bool, picture: Picture }
+
+// `piece` is an index into the puzzle's pieces. `at` is where the top left corner of its frame
+// goes, once it's in its pose.
+pub data Placement { piece: Size, pose: Pose, at: Point }
+
+pub fn Puzzle.edges_of(self, placement: Placement) -> List<Edge> {
+  @pieces[placement.piece].shape.placed(placement.pose, placement.at)
+}
+
+pub fn Puzzle.area_of_pieces(self) -> Area {
+  var square_spots: i128 = 0
+  for piece in @pieces { square_spots += piece.shape.region.area().square_spots }
+  Area { square_spots }
+}
