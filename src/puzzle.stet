@@ -20,3 +20,15 @@ pub fn Puzzle.area_of_pieces(self) -> Area {
   for piece in @pieces { square_spots += piece.shape.region.area().square_spots }
   Area { square_spots }
 }
+
+pub fn Puzzle.permits(self, pose: Pose) -> Bool { @allows_flips or not pose.is_flipped }
+
+// Returns how many times each piece is placed.
+pub fn Puzzle.times_used(self, placements: [Placement]) -> List<Int> {
+  claim result.size == @pieces.size
+  claim every piece, times in result { times == placements.count(each => each.piece == piece) }
+
+  var used = List.filled(@pieces.size, 0)
+  for placement in placements { used[placement.piece] += 1 }
+  used
+}

@@ -43,11 +43,11 @@ pub fn Shape.new(corners: [Point]) -> Shape {
   shape_within(if is_counterclockwise { reversed(edges) } else { edges }, :crosses_itself)
 }
 
-pub fn Shape.with_hole(self, hole: Shape) -> Shape {
+pub fn Shape.with_hole(take self, hole: Shape) -> Shape {
   shape_within(@edges + reversed(hole.edges), :hole_sticks_out)
 }
 
-pub fn Shape.with_part(self, other: Shape) -> Shape {
+pub fn Shape.with_part(take self, other: Shape) -> Shape {
   shape_within(@edges + other.edges, :part_overlaps)
 }
 
