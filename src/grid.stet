@@ -41,6 +41,9 @@ pub data Edge { from: Point, to: Point } where is_straight_or_diagonal(from, to)
 pub fn Edge.reversed(self) -> Edge { Edge { from: @to, to: @from } }
 pub fn Edge.is_level(self) -> Bool { @from.y == @to.y }
 
+// Returns the edges of the same loops, going the other way around.
+pub fn reversed(edges: [Edge]) -> List<Edge> { edges.map(edge => edge.reversed()) }
+
 // Returns how far an edge that isn't level moves to the right for each step down: -1, 0 or 1.
 pub fn Edge.slant(self) -> Int {
   if @from.x == @to.x { 0 } else if (@from.x < @to.x) == (@from.y < @to.y) { 1 } else { -1 }
@@ -102,6 +105,18 @@ pub fn Frame.around(points: [Point]) -> Frame {
 
 pub fn Frame.posed(self, pose: Pose) -> Frame {
   Frame.around([pose.apply(@top_left), pose.apply(@bottom_right)])
+}
+
+// They go clockwise.
+pub fn Frame.edges(self) -> List<Edge> {
+  top_right = Point { x: @bottom_right.x, y: @top_left.y }
+  bottom_left = Point { x: @top_left.x, y: @bottom_right.y }
+  [
+    Edge { from: @top_left, to: top_right },
+    Edge { from: top_right, to: @bottom_right },
+    Edge { from: @bottom_right, to: bottom_left },
+    Edge { from: bottom_left, to: @top_left },
+  ]
 }
 
 pub fn Frame.width(self) -> Int { @bottom_right.x - @top_left.x }

@@ -46,6 +46,14 @@ pub fn Octagon.overlaps(self, other: Octagon) -> Bool {
   true
 }
 
+pub fn Octagon.holds(self, other: Octagon) -> Bool {
+  for axis in 0..4 {
+    if other.low[axis] < @low[axis] or other.high[axis] > @high[axis] { return false }
+  }
+
+  true
+}
+
 // Returns the sectors around a spot that the shape covers.
 pub fn Octagon.sectors_at(self, spot: Spot) -> Sectors {
   var bits: u8 = 0xff

@@ -32,3 +32,12 @@ pub fn Puzzle.times_used(self, placements: [Placement]) -> List<Int> {
   for placement in placements { used[placement.piece] += 1 }
   used
 }
+
+pub fn Puzzle.unused_pieces(self, placements: [Placement]) -> List<Size> {
+  var unused = List<Size>()
+  for piece, times in @times_used(placements) {
+    if times == 0 { unused.push(piece) }
+  }
+
+  unused
+}

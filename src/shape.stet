@@ -40,18 +40,16 @@ pub fn Shape.new(corners: [Point]) -> Shape {
   }
 
   is_counterclockwise = overlay([edges]).any(patch => patch.covers[0].depth < 0)
-  shape_within(if is_counterclockwise { reversed(edges) } else { edges }, :crosses_itself)
+  shape_within(if is_counterclockwise { grid.reversed(edges) } else { edges }, :crosses_itself)
 }
 
 pub fn Shape.with_hole(take self, hole: Shape) -> Shape {
-  shape_within(@edges + reversed(hole.edges), :hole_sticks_out)
+  shape_within(@edges + grid.reversed(hole.edges), :hole_sticks_out)
 }
 
 pub fn Shape.with_part(take self, other: Shape) -> Shape {
   shape_within(@edges + other.edges, :part_overlaps)
 }
-
-fn reversed(edges: [Edge]) -> List<Edge> { edges.map(edge => edge.reversed()) }
 
 // Fails with `otherwise` if the edges wind around some place twice, or the wrong way.
 fn shape_within(take edges: List<Edge>, otherwise: ShapeError) -> Shape {

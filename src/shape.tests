@@ -1,5 +1,4 @@
 import ./model { Scribble }
-import ./region { Spot }
 
 fn shape(corners: Str) -> Shape {
   Shape.new(corners.words().map(word => Point.parse(word) catch _ { panic("a bad corner") }))

@@ -1,9 +1,8 @@
-import ./booklet
 import ./grid { Point, Pose }
+import ./samples { puzzle_of }
 
 fn halves(flips: Str) -> Puzzle {
-  book = booklet.parse("flips {flips}\npiece a b 0,0 1,0 0,1\npicture square 0,0 1,0 1,1 0,1")
-  book.puzzle(book.pictures[0])
+  puzzle_of("flips {flips}\npiece a b 0,0 1,0 0,1\npicture square 0,0 1,0 1,1 0,1")
 }
 
 fn put(piece: Size, pose: Pose, x: Int = 0) -> Placement {

@@ -1,9 +1,9 @@
-import ./booklet
+import ./samples { puzzle_of }
 
 // Returns the size of each kind, and the number of stamps.
 fn sorted_out(pieces: Str) -> (List<Int>, Int) {
-  book = booklet.parse("{pieces}\npicture any 0,0 1,0 0,1")
-  stock = Stock.new(book.puzzle(book.pictures[0]), List.filled_by(book.pieces.size, at => at))
+  puzzle = puzzle_of("{pieces}\npicture any 0,0 1,0 0,1")
+  stock = Stock.new(puzzle, puzzle.unused_pieces([]))
   (stock.counts(), stock.stamps.size)
 }
 

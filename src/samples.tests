@@ -1,0 +1,24 @@
+// Puzzles that several modules' tests use.
+import ./booklet
+import ./puzzle { Puzzle }
+
+pub const tangram = """
+  piece large1 large2 0,0 4,0 2,2
+  piece medium 0,0 2,0 0,2
+  piece small1 small2 0,0 2,0 1,1
+  piece diamond 1,0 2,1 1,2 0,1
+  piece slant 0,0 2,0 3,1 1,1
+  """
+
+// Returns the puzzle for a booklet's first picture.
+pub fn puzzle_of(text: Str) -> Puzzle {
+  book = booklet.parse(text) catch e { panic("line {e.line else 0}: {e.message}") }
+  book.puzzle(book.pictures[0])
+}
+
+// Returns a booklet's line for several of the same piece.
+pub fn copies(count: Size, name: Str, corners: Str) -> Text {
+  "piece {List.filled_by(count, at => "{name}{at}").join(" ")} {corners}\n"
+}
+
+pub fn rectangle(width: Int, height: Int) -> Text { "0,0 {width},0 {width},{height} 0,{height}" }

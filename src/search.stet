@@ -1,0 +1,76 @@
+// Fills a silhouette corner by corner, and backs up when a corner can't be filled.
+import ./board { Board, Undo }
+import ./puzzle { Placement, Puzzle }
+import ./solution { Solution }
+import ./stock { Move, Stock }
+
+// A step puts down one piece. None means that there's no limit.
+pub data Limits { solutions: Int? = none, steps: Int? = none }
+
+// Only `finished` means that every permitted placement has been accounted for.
+pub type Ending = finished | found_enough | out_of_steps
+
+// Only a search can make one.
+pub type Outcome { pub readonly found: Int, pub readonly steps: Int, pub readonly ending: Ending }
+
+pub type Verdict = buildable | impossible | undecided
+
+pub fn Outcome.verdict(self) -> Verdict {
+  claim (result == :impossible) == (@ending == :finished and @found <= 0)
+  claim (result == :buildable) == (@found > 0)
+
+  if @found > 0 { :buildable } else if @ending == :finished { :impossible } else { :undecided }
+}
+
+// A move that has been made, and the others for the same corner that are still to be tried.
+data Choice { move: Move, undo: Undo, untried: List<Move> }
+
+// Passes each solution to `on_solution` once, with its pieces in the order that they were put down.
+// The search builds on `placed`, which has to be free of faults, apart from being incomplete.
+pub fn run<E>(
+  puzzle: Puzzle,
+  placed: [Placement],
+  limits: Limits,
+  on_solution: fn(Solution) fails E,
+) -> Outcome {
+  if puzzle.area_of_pieces() != puzzle.picture.shape.region.area() {
+    return Outcome { found: 0, steps: 0, ending: :finished }
+  }
+
+  spare = puzzle.unused_pieces(placed)
+  stock = Stock.new(puzzle, spare)
+  var board = Board.new(puzzle.picture.shape, placed.flat_map(each => puzzle.edges_of(each)))
+  var left = stock.counts(), choices = List<Choice>(), found = 0, steps = 0
+  loop {
+    var untried = List<Move>()
+    if choices.size == spare.size {
+      placements = copy placed + stock.placements(choices.map(choice => choice.move))
+      on_solution(Solution.of(puzzle, placements) else panic("a full board is a solution"))
+      found += 1
+    } else {
+      untried = board.moves(stock, left)
+    }
+
+    while untried.is_empty() {
+      last = choices.pop() else return Outcome { found, steps, ending: :finished }
+      left[stock.stamps[last.move.stamp].kind] += 1
+      board.lift(take last.undo)
+      untried = take last.untried
+    }
+
+    if found == limits.solutions { return Outcome { found, steps, ending: :found_enough } }
+    if steps == limits.steps { return Outcome { found, steps, ending: :out_of_steps } }
+    move = untried.remove(0)
+    stamp = stock.stamps[move.stamp]
+    left[stamp.kind] -= 1
+    choices.push(Choice { move, undo: board.place(stamp, move.shift), untried })
+    steps += 1
+  }
+}
+
+// Returns the first solution that builds on `placed`, if the search finds one.
+pub fn first(puzzle: Puzzle, placed: [Placement], max_steps: Int?) -> (Solution?, Outcome) {
+  var found: Solution? = none
+  outcome = run(puzzle, placed, Limits { solutions: 1, steps: max_steps }, each => { found = each })
+  (found, outcome)
+}

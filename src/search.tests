@@ -1,0 +1,64 @@
+import ./samples { copies, puzzle_of, rectangle, tangram }
+
+fn search(text: Str, limits: Limits = Limits {}) -> Outcome {
+  run(puzzle_of(text), [], limits, _ => {})
+}
+
+fn count(text: Str) -> Int {
+  outcome = search(text)
+  expect outcome.ending == :finished
+  outcome.found
+}
+
+fn dominoes(width: Int, height: Int) -> Text {
+  copies(width * height / 2, "d", rectangle(2, 1)) + "picture floor {rectangle(width, height)}"
+}
+
+test "the tangram makes its square in eight ways, and half of them need a flip" {
+  expect count("flips yes\n{tangram}\npicture square {rectangle(4, 4)}") == 8
+  expect count("flips no\n{tangram}\npicture square {rectangle(4, 4)}") == 4
+}
+
+test "swapping identical pieces isn't a new solution" {
+  expect count(dominoes(4, 4)) == 36
+  expect count(dominoes(2, 10)) == 89
+  expect count(copies(8, "half", "0,0 1,0 0,1") + "picture square {rectangle(2, 2)}") == 16
+}
+
+test "a piece can go in another's hole, but not over the silhouette's" {
+  ring = "{rectangle(3, 3)}\nhole 1,1 2,1 2,2 1,2"
+  expect count("piece ring {ring}\npiece dot {rectangle(1, 1)}\npicture full {rectangle(3, 3)}")
+    == 1
+  expect count("piece slab {rectangle(4, 2)}\npicture ring {ring}") == 0
+  expect count(copies(4, "d", rectangle(2, 1)) + "picture ring {ring}") == 2
+}
+
+test "a piece can't pass through a neck that's only a point" {
+  hourglass = "picture hourglass 0,0 2,0 1,1\npart 1,1 2,2 0,2"
+  expect count("piece a b 0,0 2,0 1,1\n{hourglass}") == 1
+  expect count("piece a 1,0 2,1 1,2 0,1\n{hourglass}") == 0
+}
+
+test "a search that's stopped is never called impossible" {
+  // Opposite corners of a chessboard have the same color, so dominoes can't cover the rest.
+  board = copies(7, "d", rectangle(2, 1)) + "picture cut 1,0 4,0 4,3 3,3 3,4 0,4 0,1 1,1"
+  whole = search(board)
+  expect whole.verdict() == :impossible and whole.steps > 1
+  expect search(board, Limits { steps: whole.steps }).verdict() == :impossible
+  expect search(board, Limits { steps: each(0..whole.steps) }).verdict() == :undecided
+}
+
+test "a search stops when it has found enough" {
+  outcome = search(dominoes(4, 4), Limits { solutions: 5 })
+  expect outcome.found == 5 and outcome.ending == :found_enough
+}
+
+test "different areas end the search at once" {
+  outcome = search("{tangram}\npicture p {rectangle(each(3, 5), 4)}")
+  expect outcome.verdict() == :impossible and outcome.steps == 0
+}
+
+test "large pieces are no harder than small ones" {
+  size = 100_000_000
+  expect count("piece a b 0,0 {size},0 0,{size}\npicture square {rectangle(size, size)}") == 2
+}
