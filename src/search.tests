@@ -1,3 +1,4 @@
+import ./brute_force { Partition }
 import ./samples { copies, puzzle_of, rectangle, tangram }
 
 fn search(text: Str, limits: Limits = Limits {}) -> Outcome {
@@ -61,4 +62,29 @@ test "different areas end the search at once" {
 test "large pieces are no harder than small ones" {
   size = 100_000_000
   expect count("piece a b 0,0 {size},0 0,{size}\npicture square {rectangle(size, size)}") == 2
+}
+
+// Returns how many solutions there are.
+fn compare_with_brute_force(seed: Int) -> Int {
+  sample = brute_force.sample(seed)
+  var found = List<Partition>()
+  outcome = run(puzzle_of(sample.booklet), [], Limits {}, solution => {
+    found.push(solution.edges.map(edges => brute_force.cells_of(edges)).sorted())
+  })
+
+  expected = brute_force.partitions(sample.pieces, sample.silhouette, sample.allows_flips)
+  expect found.sorted() == expected.keys().sorted()
+  expect outcome.found == expected.size and outcome.ending == :finished
+  expected.size
+}
+
+test "the search finds just what brute force does, and each solution once" (seed: u32) {
+  _ = compare_with_brute_force(seed)
+}
+
+test "the random puzzles include impossible ones, and ones with one solution or many" {
+  counts = List.filled_by(60, seed => compare_with_brute_force(seed))
+  expect counts.count(found => found == 0) >= 5
+  expect counts.count(found => found == 1) >= 5
+  expect counts.count(found => found > 4) >= 5
 }

@@ -1,0 +1,142 @@
+// Random puzzles, and a slow and obvious solver for them. A shape here is a sorted list of the
+// triangles that it covers, each named by the x and y of a spot inside it.
+import random
+import ./grid { Edge }
+import ./model
+
+pub type Cells = List<(Int, Int)>
+
+// The triangles that each piece covers, with nothing to say which piece is which.
+pub type Partition = List<Cells>
+
+pub data Sample { booklet: Text, pieces: List<Cells>, silhouette: Cells, allows_flips: Bool }
+
+// Several have the same area, and some are the same piece, or its mirror image, drawn another way.
+const catalog: List<Text> = [
+  "0,0 1,0 0,1",
+  "3,3 3,2 2,3",
+  "0,0 1,0 1,1 0,1",
+  "0,0 2,0 1,1",
+  "0,0 1,0 2,1 1,1",
+  "1,0 2,0 1,1 0,1",
+  "0,0 2,0 1,1 0,1",
+  "0,0 2,0 2,1 1,1",
+  "0,0 2,0 0,2",
+  "1,0 2,1 1,2 0,1",
+  "0,0 2,0 2,1 0,1",
+  "0,0 2,0 1,1 2,2 0,2",
+  "0,0 2,0 2,1 1,1 1,2 0,2",
+  "0,0 3,0 3,3 0,3\nhole 1,1 2,1 1,2",
+  "0,0 3,0 3,2 0,2\nhole 1,1 2,1 1,2",
+]
+
+pub fn cells_of(edges: [Edge]) -> Cells {
+  model.triangles(-12, 16)
+    .filter(spot => model.winding(edges, spot) != 0)
+    .map(spot => (spot.x, spot.y))
+    .sorted()
+}
+
+fn catalog_cells(entry: Str) -> Cells {
+  (outline, hole) = entry.cut_text("\nhole ")
+  cut_out = if hole is some(corners) { cells_of(model.loop_of(corners)) } else { Cells() }
+  cells_of(model.loop_of(outline)).filter(cell => not cut_out.has(cell))
+}
+
+const shapes: List<Cells> = catalog.map(entry => catalog_cells(entry))
+
+// Returns every way to put a piece so that it covers `target`.
+fn positions(piece: Cells, allows_flips: Bool, target: (Int, Int)) -> List<Cells> {
+  var found = List<Cells>()
+  for mirror in if allows_flips { [1, -1] } else { [1, 1] } {
+    var turned = piece.map(((x, y)) => (x * mirror, y))
+    for _ in 0..4 {
+      turned = turned.map(((x, y)) => (y, -x))
+      for (from_x, from_y) in turned {
+        (right, down) = (target.0 - from_x, target.1 - from_y)
+        if right % 4 != 0 or down % 4 != 0 { continue }
+        found.push_unique(turned.map(((x, y)) => (x + right, y + down)).sorted())
+      }
+    }
+  }
+
+  found
+}
+
+// Returns every way to fill `free`. The set drops those that only swap identical pieces.
+pub fn partitions(pieces: List<Cells>, free: Cells, allows_flips: Bool) -> Set<Partition> {
+  var found = Set<Partition>()
+  if pieces.is_empty() and free.is_empty() { found.add([]) }
+  target = free.first() else return found
+  for at, piece in pieces {
+    var others = copy pieces
+    _ = others.remove(at)
+    for cells in positions(piece, allows_flips, target) {
+      if not cells.all(cell => free.has(cell)) { continue }
+      for rest in partitions(others, free.filter(cell => not cells.has(cell)), allows_flips) {
+        found.add((rest + [cells]).sorted())
+      }
+    }
+  }
+
+  found
+}
+
+// Piles up random pieces to make a silhouette, which often has holes, necks and parts that only
+// meet at a point. Then it may swap a piece or forbid flips, which often makes it impossible.
+pub fn sample(seed: Int) -> Sample {
+  var rng = random.new(seed), chosen = List<Int>(), silhouette = Cells()
+  for _ in 0..rng.between(2, 7) {
+    // Small pieces and repeats are favored, as they make for more solutions.
+    fresh = min(rng.below(shapes.size), rng.below(shapes.size))
+    kind = if not chosen.is_empty() and rng.chance(0.3) { chosen[0] } else { fresh }
+    var room = List<Cells>()
+    for spot in model.triangles(0, 3) {
+      if not rng.chance(0.2) { continue }
+      room.append(positions(shapes[kind], true, (spot.x, spot.y)))
+    }
+
+    room.retain(cells => not cells.any(cell => silhouette.has(cell)))
+    rng.shuffle(edit room)
+    tightest = room.max_by(cells => contacts(cells, silhouette)) else continue
+    chosen.push(kind)
+    silhouette.extend(tightest)
+  }
+
+  if chosen.is_empty() { return sample(seed + 1) }
+  if rng.chance(0.4) {
+    alike =
+      List.filled_by(shapes.size, at => at).filter(at => shapes[at].size == shapes[chosen[0]].size)
+    chosen[0] = alike[rng.below(alike.size)]
+  }
+
+  allows_flips = rng.chance(0.5)
+  var booklet = if allows_flips { "flips yes\n" } else { "flips no\n" }
+  for at, kind in chosen { booklet.add("piece p{at} {catalog[kind]}\n") }
+  booklet.add("picture pile {halves(silhouette).join("\npart ")}")
+  Sample {
+    booklet,
+    pieces: chosen.map(kind => shapes[kind]),
+    silhouette: silhouette.sorted(),
+    allows_flips,
+  }
+}
+
+fn contacts(cells: Cells, others: Cells) -> Int {
+  cells.sum(((x, y)) => others.count(other => (other.0 - x).abs() + (other.1 - y).abs() == 2))
+}
+
+// Returns the corners of half squares that together cover the cells.
+fn halves(cells: Cells) -> List<Text> {
+  var left = Set.of(cells), found = List<Text>()
+  for (x, y) in cells.map(((x, y)) => (x.floor_div(4), y.floor_div(4))) {
+    for (right, down) in [(0, 0), (1, 1), (1, 0), (0, 1)] {
+      pair = [(4 * x + 2, 4 * y + 1 + 2 * down), (4 * x + 1 + 2 * right, 4 * y + 2)]
+      if not pair.all(cell => left.has(cell)) { continue }
+      left.retain(cell => not pair.has(cell))
+      found.push("{x},{y + down} {x + 1},{y + down} {x + right},{y + 1 - down}")
+    }
+  }
+
+  found
+}
