@@ -1,0 +1,42 @@
+// Puts the outcome of a search into words.
+import ./puzzle { Puzzle }
+import ./search { Outcome }
+
+pub fn verdict(puzzle: Puzzle, outcome: Outcome) -> Text {
+  answer = match outcome.verdict() {
+    :buildable => "can be built"
+    :impossible => "impossible {scope(puzzle)}. {reason(puzzle, outcome)}"
+    :undecided => "undecided. {stopped(outcome)}"
+  }
+
+  "{puzzle.picture.name}: {answer}"
+}
+
+pub fn count(puzzle: Puzzle, outcome: Outcome) -> Text {
+  if outcome.verdict() != :buildable { return verdict(puzzle, outcome) }
+  name = puzzle.picture.name
+  solutions = outcome.found.with_noun("solution", "solutions")
+  match outcome.ending {
+    :finished => "{name}: {solutions} {scope(puzzle)}"
+    :found_enough => "{name}: at least {solutions}"
+    :out_of_steps => "{name}: at least {solutions}. {stopped(outcome)}"
+  }
+}
+
+// The placements that a count, or a claim of impossibility, is about.
+fn scope(puzzle: Puzzle) -> Text {
+  "on the grid with quarter turns and {if puzzle.allows_flips { "flips" } else { "no flips" }}"
+}
+
+fn reason(puzzle: Puzzle, outcome: Outcome) -> Text {
+  (pieces, picture) = (puzzle.area_of_pieces(), puzzle.picture.shape.region.area())
+  if pieces != picture {
+    return "The pieces have area {pieces}, and the silhouette {picture}."
+  }
+
+  "The search finished after {outcome.steps.with_noun("step", "steps")}."
+}
+
+fn stopped(outcome: Outcome) -> Text {
+  "The search was stopped after {outcome.steps.with_noun("step", "steps")}."
+}
