@@ -31,7 +31,8 @@ pub fn Board.new(silhouette: Shape, taken: [Edge]) -> Board {
   }
 }
 
-// Returns the moves for the corner that has the fewest. `left` has the count of each kind of piece.
+// Returns the moves for the first corner that leaves no choice, or else the one that has the
+// fewest. `left` has the count of each kind of piece.
 //
 // Every solution has exactly one of these moves. Some piece has to cover the first sector of a
 // convex corner, and it can only do that with a convex angle that starts there too.
@@ -41,7 +42,7 @@ pub fn Board.moves(self, stock: Stock, left: [Int]) -> List<Move> {
     for angle in corner.sectors.angles() {
       if not angle.is_convex() { continue }
       moves = @moves_into(corner.spot, angle, stock, left, fewer_than: fewest?.size) else continue
-      if moves.is_empty() { return moves }
+      if moves.size <= 1 { return moves }
       fewest = moves
     }
   }

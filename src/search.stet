@@ -1,5 +1,6 @@
 // Fills a silhouette corner by corner, and backs up when a corner can't be filled.
 import ./board { Board, Undo }
+import ./dead_ends { DeadEnds }
 import ./puzzle { Placement, Puzzle }
 import ./solution { Solution }
 import ./stock { Move, Stock }
@@ -23,7 +24,7 @@ pub fn Outcome.verdict(self) -> Verdict {
 }
 
 // A move that has been made, and the others for the same corner that are still to be tried.
-data Choice { move: Move, undo: Undo, untried: List<Move> }
+data Choice { move: Move, undo: Undo, untried: List<Move>, found_before: Int }
 
 // Passes each solution to `on_solution` once, with its pieces in the order that they were put down.
 // The search builds on `placed`, which has to be free of faults, apart from being incomplete.
@@ -41,18 +42,23 @@ pub fn run<E>(
   stock = Stock.new(puzzle, spare)
   var board = Board.new(puzzle.picture.shape, placed.flat_map(each => puzzle.edges_of(each)))
   var left = stock.counts(), choices = List<Choice>(), found = 0, steps = 0
+  var dead_ends = DeadEnds.new()
   loop {
     var untried = List<Move>()
     if choices.size == spare.size {
       placements = copy placed + stock.placements(choices.map(choice => choice.move))
       on_solution(Solution.of(puzzle, placements) else panic("a full board is a solution"))
       found += 1
-    } else {
+    } else if not dead_ends.has(board.corners, left) {
       untried = board.moves(stock, left)
     }
 
+    // The first position that this backs out of had no moves, so it isn't worth remembering.
+    var had_moves = false
     while untried.is_empty() {
       last = choices.pop() else return Outcome { found, steps, ending: :finished }
+      if had_moves and found == last.found_before { dead_ends.add(board.corners, left) }
+      had_moves = true
       left[stock.stamps[last.move.stamp].kind] += 1
       board.lift(take last.undo)
       untried = take last.untried
@@ -63,7 +69,13 @@ pub fn run<E>(
     move = untried.remove(0)
     stamp = stock.stamps[move.stamp]
     left[stamp.kind] -= 1
-    choices.push(Choice { move, undo: board.place(stamp, move.shift), untried })
+    choices.push(Choice {
+      move,
+      undo: board.place(stamp, move.shift),
+      untried,
+      found_before: found,
+    })
+
     steps += 1
   }
 }

@@ -49,6 +49,14 @@ test "a search that's stopped is never called impossible" {
   expect search(board, Limits { steps: each(0..whole.steps) }).verdict() == :undecided
 }
 
+test "a dead end isn't searched again for each way of reaching it" {
+  // The halves can be laid in half a million ways, and the bar never fits.
+  pieces = copies(38, "half", "0,0 1,0 0,1") + "piece bar {rectangle(6, 1)}"
+  expect search("{pieces}\npicture p {rectangle(5, 5)}", Limits { steps: 1000 }).verdict()
+    == :impossible
+  expect count(dominoes(6, 6)) == 6728
+}
+
 test "a search stops when it has found enough" {
   outcome = search(dominoes(4, 4), Limits { solutions: 5 })
   expect outcome.found == 5 and outcome.ending == :found_enough

@@ -1,0 +1,31 @@
+// Positions that have been searched to the end without a solution. Small pieces can fill the same
+// space in a great many ways, and this saves searching what's left again for each of them.
+import ./boundary { Corner }
+
+// The corners of what's free, and the count of each kind of piece that's left. It's kept whole,
+// since a clash of hashes would lose solutions.
+data Position { corners: List<Corner>, left: List<Int> }
+
+pub type DeadEnds { capacity: Int, positions: Set<Position> = Set(), size: Int = 0 }
+
+// Once it holds `capacity` corners and counts, it forgets them all. That can slow the search down,
+// but can't change its solutions. The default takes a few hundred megabytes.
+pub fn DeadEnds.new(capacity: Int = 8_000_000) -> DeadEnds { DeadEnds { capacity } }
+
+pub fn DeadEnds.has(self, corners: [Corner], left: [Int]) -> Bool {
+  @positions.has(Position { corners, left })
+}
+
+pub fn DeadEnds.add(edit self, corners: [Corner], left: [Int]) {
+  if @size >= @capacity { self = DeadEnds.new(@capacity) }
+  @positions.add(Position { corners, left })
+  @size += corners.size + left.size
+}
+
+test "a full memory starts again" {
+  var dead_ends = DeadEnds.new(2)
+  for count in 1..=2 { dead_ends.add([], [count]) }
+  expect dead_ends.has([], [1]) and dead_ends.has([], [2]) and not dead_ends.has([], [3])
+  dead_ends.add([], [3])
+  expect dead_ends.has([], [3]) and not dead_ends.has([], [1])
+}
