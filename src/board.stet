@@ -23,7 +23,7 @@ pub type Undo { blocked_count: Size, corners: List<Corner> }
 pub fn Board.new(silhouette: Shape, taken: [Edge]) -> Board {
   free = silhouette.edges + grid.reversed(taken)
   walls = overlay.enclosed(silhouette.frame.edges() + grid.reversed(free))
-  hull = Octagon.around(silhouette.region.trapezoids.flat_map(each => each.vertices()))
+  hull = Octagon.around(silhouette.region.vertices())
   Board {
     hull,
     blocked: boundary.octagons(walls).filter(wall => wall.overlaps(hull)),

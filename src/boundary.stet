@@ -12,7 +12,7 @@ pub fn octagons(region: Region) -> List<Octagon> {
 
 // The corners are in reading order. Two regions with the same corners are the same region.
 pub fn corners(region: Region) -> List<Corner> {
-  var spots = region.trapezoids.flat_map(part => part.vertices())
+  var spots = region.vertices()
   spots.sort_by(spot => spot.reading_order())
   spots.dedup()
 

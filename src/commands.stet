@@ -2,6 +2,8 @@
 import ./booklet { Booklet }
 import ./puzzle { Puzzle }
 import ./search { Limits, Verdict }
+import ./scene
+import ./text_drawing
 import ./wording
 
 pub table Answer | exit_code: u8 {
@@ -20,6 +22,20 @@ table answer_for(verdict: Verdict) -> Answer {
 fn say(text: Str) {
   Console.print(text)
   _ = Stdout.flush()
+}
+
+pub fn show(book: Booklet) -> Answer {
+  for index, piece in book.pieces {
+    say("Piece {piece.name}, area {piece.shape.region.area()}")
+    say("{text_drawing.draw(scene.of_piece(index, piece))}\n")
+  }
+
+  for picture in book.pictures {
+    say("Picture {picture.name}, area {picture.shape.region.area()}")
+    say("{text_drawing.draw(scene.of_picture(picture))}\n")
+  }
+
+  :yes
 }
 
 pub fn verify(book: Booklet, max_steps: Int?) -> Answer {

@@ -16,6 +16,7 @@ data Options {
 }
 
 type Command =
+  | show(booklet: cli.File)                  // draw the pieces and the silhouettes
   | verify(booklet: cli.File)                // say whether each picture can be built
   | count(booklet: cli.File, picture: Text)  // count a picture's solutions
 
@@ -53,6 +54,7 @@ fn read_puzzle(file: cli.File, name: Str, flips: Flips?) -> Puzzle {
 fn run(options: Options) -> Answer {
   (flips, max_steps) = (options.flips, options.max_steps)
   match options.command {
+    :show(file) => commands.show(read_booklet(file, flips))
     :verify(file) => commands.verify(read_booklet(file, flips), max_steps)
     :count(file, picture) => commands.count(read_puzzle(file, picture, flips), max_steps)
   }

@@ -80,3 +80,12 @@ test "a reader that goes away ends the tool with 141" with scenarios {
     expect process.wait_for_exit(1m) == 141
   })
 }
+
+test "show draws each piece and each silhouette" with scenarios {
+  with_tool(() => {
+    shown = run_command("show one")
+    expect shown.exit_code == 0
+    expect shown.stdout.contains("Piece half2, area 0.5\n  0   1\n0 +---+\n  |B/\n1 +\n")
+    expect shown.stdout.contains("Picture square, area 1\n  0   1\n0 +---+\n  |. .|\n1 +---+\n")
+  })
+}

@@ -1,5 +1,5 @@
 // Parts of the plane, held as trapezoids, so that a large one costs no more than a small one.
-import ./grid { Edge, Point }
+import ./grid { Edge, Frame, Point }
 
 // A place on a grid that's four times as fine as the puzzle's. Diagonals cross in the middle of a
 // square and cut it into four triangles, and each of those has a spot inside it.
@@ -27,6 +27,14 @@ pub Spot is Shown {
   fn text(self) -> Text {
     "{decimal(@x, spots_per_unit)},{decimal(@y, spots_per_unit)}"
   }
+}
+
+// Returns the smallest frame with whole corners that holds the spots.
+pub fn frame_around(spots: [Spot]) -> Frame {
+  Frame.around(spots.flat_map(spot => [
+    Point { x: spot.x.floor_div(spots_per_unit), y: spot.y.floor_div(spots_per_unit) },
+    Point { x: spot.x.ceil_div(spots_per_unit), y: spot.y.ceil_div(spots_per_unit) },
+  ]))
 }
 
 pub data Area { square_spots: i128 }
@@ -91,6 +99,8 @@ pub fn Trapezoid.rests_on(self, lower: Trapezoid) -> Bool {
 pub data Region { trapezoids: List<Trapezoid> }
 
 pub fn Region.has(self, spot: Spot) -> Bool { @trapezoids.any(part => part.has(spot)) }
+
+pub fn Region.vertices(self) -> List<Spot> { @trapezoids.flat_map(each => each.vertices()) }
 
 pub fn Region.area(self) -> Area {
   var square_spots: i128 = 0

@@ -57,9 +57,8 @@ fn shape_within(take edges: List<Edge>, otherwise: ShapeError) -> Shape {
   if patches.is_empty() { fail ShapeError.no_area }
   if patches.any(patch => patch.covers[0].depth != 1) { fail otherwise }
 
-  trapezoids = patches.flat_map(patch => patch.region.trapezoids)
-  frame = Frame.around(trapezoids.flat_map(each => each.vertices()).map(spot => spot.point()))
-  Shape { edges, region: Region { trapezoids }, frame }
+  inside = Region { trapezoids: patches.flat_map(patch => patch.region.trapezoids) }
+  Shape { edges, region: inside, frame: region.frame_around(inside.vertices()) }
 }
 
 // Parts that only meet at a point aren't joined, as wood couldn't be cut that way.

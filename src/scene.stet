@@ -1,0 +1,40 @@
+// What a drawing shows, whether it's made of text or is an SVG.
+import ./grid { Frame }
+import ./overlay
+import ./puzzle { Picture, Piece, Placement, Puzzle }
+import ./region { Region }
+
+// A piece is known by its index in the booklet, so it looks the same in every drawing.
+pub type Fill = uncovered | piece(Size)
+
+pub data Layer { fill: Fill, region: Region }
+
+// Later layers are drawn over earlier ones.
+pub data Scene { title: Text, layers: List<Layer> }
+
+pub fn of_piece(index: Size, piece: Piece) -> Scene {
+  Scene { title: piece.name, layers: [Layer { fill: :piece(index), region: piece.shape.region }] }
+}
+
+pub fn of_picture(picture: Picture) -> Scene {
+  Scene { title: picture.name, layers: [Layer { fill: :uncovered, region: picture.shape.region }] }
+}
+
+pub fn of_arrangement(puzzle: Puzzle, placements: [Placement]) -> Scene {
+  var scene = of_picture(puzzle.picture)
+  for placement in placements {
+    covered = overlay.enclosed(puzzle.edges_of(placement))
+    scene.layers.push(Layer { fill: :piece(placement.piece), region: covered })
+  }
+
+  scene
+}
+
+pub fn Scene.frame(self) -> Frame {
+  region.frame_around(@layers.flat_map(layer => layer.region.vertices()))
+}
+
+const letters = "ABCDEFGHIJKLMNOPQRSTUVWXYZabcdefghijklmnopqrstuvwxyz0123456789"
+
+// If there are more pieces than letters, the letters repeat.
+pub fn letter(piece: Size) -> Char { Char(letters[piece % letters.size]) }

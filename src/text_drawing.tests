@@ -1,0 +1,39 @@
+import ./grid { Pose }
+import ./puzzle { Placement }
+import ./samples { puzzle_of }
+
+fn picture(corners: Str) -> Text {
+  draw(scene.of_picture(puzzle_of("piece a 0,0 1,0 0,1\npicture p {corners}").picture))
+}
+
+test "a silhouette is dotted, and its hole is blank" {
+  expect picture("-1,-1 2,-1 2,1 1,2 -1,2\nhole 0,0 1,0 1,1 0,1").lines() == [
+    `   -1  0   1   2`,
+    `-1 +-----------+`,
+    `   |. . . . . .|`,
+    ` 0 |   +---+   |`,
+    `   |. .|   |. .|`,
+    ` 1 |   +---+   +`,
+    `   |. . . . ./`,
+    ` 2 +-------+`,
+  ]
+}
+
+test "each piece has its letter" {
+  puzzle = puzzle_of("piece a b 0,0 1,0 0,1\npicture p 0,0 2,0 2,1 0,1")
+  placements = [
+    Placement { piece: 1, pose: Pose {}, at: Point { x: 0, y: 0 } },
+    Placement { piece: 0, pose: Pose { turn: :quarter }, at: Point { x: 1, y: 0 } },
+  ]
+
+  expect draw(scene.of_arrangement(puzzle, placements)).lines()
+    == [`  0   1   2`, `0 +---+---+`, `  |B/. .\A|`, `1 +-------+`]
+}
+
+test "a large or distant silhouette still fits on a screen" (x: i16, y: i16, size: u16) {
+  (left, top) = (Int(x) * 1000 + 1, Int(y) * 1000 - 1)
+  side = Int(size) * each(1, 1000) + 1
+  lines = picture("{left},{top} {left + side},{top} {left},{top + side}").lines()
+  expect lines.size <= 65 and lines.all(line => line.size <= 145)
+  expect lines[lines.size - 1].contains("scale") == (side > 30)
+}
