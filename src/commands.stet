@@ -1,7 +1,9 @@
 // What each command does, once its files have been read.
+import ./arrangement
 import ./booklet { Booklet }
-import ./puzzle { Puzzle }
-import ./search { Limits, Verdict }
+import ./faults { Fault }
+import ./puzzle { Placement, Puzzle }
+import ./search { Limits, Outcome, Verdict }
 import ./scene
 import ./text_drawing
 import ./wording
@@ -12,10 +14,10 @@ pub table Answer | exit_code: u8 {
   undecided      | 3
 }
 
-table answer_for(verdict: Verdict) -> Answer {
-  :buildable  => :yes
-  :impossible => :no
-  :undecided  => :undecided
+// A search that was stopped hasn't answered the whole question, even if it found something.
+fn answer_for(outcome: Outcome) -> Answer {
+  if outcome.ending == :out_of_steps { return :undecided }
+  if outcome.verdict() == :impossible { :no } else { :yes }
 }
 
 // The next search may take long, so nothing is left waiting in a buffer.
@@ -55,5 +57,56 @@ pub fn verify(book: Booklet, max_steps: Int?) -> Answer {
 pub fn count(puzzle: Puzzle, max_steps: Int?) -> Answer {
   outcome = search.run(puzzle, [], Limits { steps: max_steps }, _ => {})
   say(wording.count(puzzle, outcome))
-  if outcome.ending == :out_of_steps { :undecided } else { answer_for(outcome.verdict()) }
+  answer_for(outcome)
+}
+
+// If `is_plain`, there are no drawings, and all but the placements are comments.
+pub fn solve(puzzle: Puzzle, limits: Limits, is_plain: Bool) -> Answer {
+  prefix = if is_plain { "# " } else { "" }
+  var number = 0
+  outcome = search.run(puzzle, [], limits, solution => {
+    number += 1
+    say("{prefix}Solution {number}")
+    if not is_plain {
+      say(text_drawing.draw(scene.of_arrangement(puzzle, solution.placements)))
+    }
+
+    say("{legend(puzzle, solution.placements)}\n")
+  })
+
+  say("{prefix}{wording.count(puzzle, outcome)}")
+  answer_for(outcome)
+}
+
+pub fn check(puzzle: Puzzle, placements: [Placement]) -> Answer {
+  found = faults.find(puzzle, placements)
+  explain(puzzle, placements, found)
+  name = puzzle.picture.name
+  if found.is_empty() {
+    say("{name}: solved. Every piece is used once, and the silhouette is covered exactly.")
+    return :yes
+  }
+
+  say("{name}: not solved, with {found.size.with_noun("fault", "faults")}")
+  :no
+}
+
+// Draws an arrangement, and lists its faults.
+fn explain(puzzle: Puzzle, placements: [Placement], found: [Fault]) {
+  var drawn = scene.of_arrangement(puzzle, placements)
+  for fault in found { drawn.mark(fault) }
+  say(text_drawing.draw(drawn))
+  if not found.is_empty() { say(text_drawing.key) }
+  if not placements.is_empty() { say(legend(puzzle, placements)) }
+  say("")
+  for fault in found { say(fault.explain(puzzle)) }
+}
+
+// Lists the placements as an arrangement, with each one's letter in a comment.
+fn legend(puzzle: Puzzle, placements: [Placement]) -> Text {
+  rows = placements
+    .sorted_by(each => each.piece)
+    .map(each => (arrangement.line_for(puzzle, each), scene.letter(each.piece)))
+  width = rows.map(row => row.0.char_count()).max() else 0
+  rows.map(((line, letter)) => "{line.pad_end(width)}  # {letter}").join("\n")
 }

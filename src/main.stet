@@ -2,10 +2,12 @@
 import cli
 import io
 import system
+import ./arrangement
 import ./booklet { Booklet }
 import ./commands { Answer }
 import ./lines { Mistake }
-import ./puzzle { Puzzle }
+import ./puzzle { Placement, Puzzle }
+import ./search { Limits }
 
 // Solves and checks silhouette puzzles. It exits with 0 for yes, 1 for no, 2 for a mistake in the
 // input, and 3 if a search was stopped before it could answer.
@@ -16,16 +18,27 @@ data Options {
 }
 
 type Command =
-  | show(booklet: cli.File)                  // draw the pieces and the silhouettes
-  | verify(booklet: cli.File)                // say whether each picture can be built
+  | show(booklet: cli.File)  // draw the pieces and the silhouettes
+  | verify(booklet: cli.File)  // say whether each picture can be built
+  | solve(booklet: cli.File, picture: Text, Solve)  // draw solutions of a picture
   | count(booklet: cli.File, picture: Text)  // count a picture's solutions
+  | check(booklet: cli.File, picture: Text, arrangement: cli.FileOrDash)  // explain its faults
 
+data Solve {
+  solutions: Count?,  // draw up to N solutions, in place of one
+  all: Bool,          // draw every solution
+  plain: Bool,        // print just the placements, for check to read
+} where not all or solutions is none, "give -n or --all, but not both"
+
+type Count = Int where it >= 1, "has to be at least 1"
 type Flips = yes | no
 type Steps = Int where it >= 0, "can't be negative"
 
 Options is cli.Cli {
   flips as "--flips CHOICE", max_steps as "--max-steps N", command as "COMMAND"
 }
+
+Solve is cli.Cli { solutions as "-n N" }
 
 type Refusal { message: Text }
 
@@ -51,12 +64,27 @@ fn read_puzzle(file: cli.File, name: Str, flips: Flips?) -> Puzzle {
   book.puzzle(picture)
 }
 
+fn read_arrangement(file: cli.FileOrDash, puzzle: Puzzle) -> List<Placement> {
+  text = io.reader_or_stdin(file.path()).read_all().into_text()
+    else fail Refusal { message: "{file.text()}: it isn't UTF-8 text" }
+  arrangement.parse(puzzle, text) catch mistake { fail refusal(file.text(), mistake) }
+}
+
 fn run(options: Options) -> Answer {
   (flips, max_steps) = (options.flips, options.max_steps)
   match options.command {
     :show(file) => commands.show(read_booklet(file, flips))
     :verify(file) => commands.verify(read_booklet(file, flips), max_steps)
+    :solve(file, picture, solve) => {
+      solutions: Int? = if solve.all { none } else { solve.solutions else 1 }
+      limits = Limits { solutions, steps: max_steps }
+      commands.solve(read_puzzle(file, picture, flips), limits, solve.plain)
+    }
     :count(file, picture) => commands.count(read_puzzle(file, picture, flips), max_steps)
+    :check(file, picture, submitted) => {
+      chosen = read_puzzle(file, picture, flips)
+      commands.check(chosen, read_arrangement(submitted, chosen))
+    }
   }
 }
 

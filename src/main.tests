@@ -89,3 +89,76 @@ test "show draws each piece and each silhouette" with scenarios {
     expect shown.stdout.contains("Picture square, area 1\n  0   1\n0 +---+\n  |. .|\n1 +---+\n")
   })
 }
+
+test "solve draws a solution, and lists its placements" with scenarios {
+  with_tool(() => {
+    expect run_command("solve one square") == prints(0, """
+      Solution 1
+        0   1
+      0 +---+
+        |A/B|
+      1 +---+
+      half1 at 0,0           # A
+      half2 turn 180 at 0,0  # B
+
+      square: at least 1 solution
+      """)
+    expect run_command("solve shapes mirrored").exit_code == 1
+    expect run_command("solve one square --max-steps 1")
+      == prints(3, "square: undecided. The search was stopped after 1 step.")
+  })
+}
+
+test "solve can list every solution" with scenarios {
+  with_tool(() => {
+    expect run_command("solve one square --plain {each("--all", "-n 2", "-n 3")}") == prints(0, """
+      # Solution 1
+      half1 at 0,0           # A
+      half2 turn 180 at 0,0  # B
+
+      # Solution 2
+      half1 turn 90 at 0,0   # A
+      half2 turn 270 at 0,0  # B
+
+      # square: 2 solutions on the grid with quarter turns and no flips
+      """)
+    expect run_command("solve one square --all -n 2").exit_code == 2
+    expect run_command("solve one square -n 0").exit_code == 2
+  })
+}
+
+test "check accepts what solve prints" with scenarios {
+  with_tool(() => {
+    solved = run_command("solve shapes mirrored --flips yes --plain").stdout
+    checked = run_command("check shapes mirrored - --flips yes", input: solved)
+    expect checked.exit_code == 0 and checked.stdout.contains("mirrored: solved.")
+
+    strict = run_command("check shapes mirrored -", input: solved)
+    expect strict.exit_code == 1
+    expect strict.stdout.contains("Flipped, though flips aren't allowed: slant\n")
+  })
+}
+
+test "check draws and explains the faults" with scenarios {
+  with_tool(() => {
+    placed = "slant at 1,0\nhalf1 turn 90 at 1,0"
+    expect run_command("check shapes bar -", input: placed) == prints(1, """
+        0   1   2   3
+      0 +---+---+
+        |. . .\\#|!\\
+      1 +-------+---+
+      Key: . is a gap, # is an overlap, and ! is outside the silhouette.
+      half1 turn 90 at 1,0  # A
+      slant at 1,0          # C
+
+      Not placed: half2
+      Gap: area 1.5, with corners 0,0 1,0 2,1 0,1
+      Overlap of half1 and slant: area 0.5, with corners 1,0 2,0 2,1
+      Outside the silhouette, under slant: area 0.5, with corners 2,0 3,1 2,1
+      bar: not solved, with 4 faults
+      """)
+    expect run_command("check one square -", input: "").exit_code == 1
+    expect run_command("check one square broken")
+      == refuses("broken:2: the booklet has no piece called \"piece\"")
+  })
+}

@@ -1,11 +1,12 @@
 // What a drawing shows, whether it's made of text or is an SVG.
+import ./faults { Fault }
 import ./grid { Frame }
 import ./overlay
 import ./puzzle { Picture, Piece, Placement, Puzzle }
 import ./region { Region }
 
 // A piece is known by its index in the booklet, so it looks the same in every drawing.
-pub type Fill = uncovered | piece(Size)
+pub type Fill = uncovered | piece(Size) | overlap | outside
 
 pub data Layer { fill: Fill, region: Region }
 
@@ -28,6 +29,15 @@ pub fn of_arrangement(puzzle: Puzzle, placements: [Placement]) -> Scene {
   }
 
   scene
+}
+
+// A gap needs no mark, as the silhouette shows through it.
+pub fn Scene.mark(edit self, fault: Fault) {
+  match fault {
+    :overlap(_, at) => @layers.push(Layer { fill: :overlap, region: at })
+    :outside(_, at) => @layers.push(Layer { fill: :outside, region: at })
+    :gap(_) | :unused(_) | :repeated(_, _) | :flipped(_) => {}
+  }
 }
 
 pub fn Scene.frame(self) -> Frame {

@@ -26,10 +26,14 @@ pub fn draw(drawn: Scene) -> Text {
   canvas.text()
 }
 
+pub const key = "Key: . is a gap, # is an overlap, and ! is outside the silhouette."
+
 fn symbol(fill: Fill) -> Char {
   match fill {
     :uncovered => '.'
     :piece(index) => scene.letter(index)
+    :overlap => '#'
+    :outside => '!'
   }
 }
 

@@ -1,0 +1,87 @@
+import ./arrangement
+import ./brute_force
+import ./grid { Point, Pose }
+import ./model
+import ./samples { puzzle_of, rectangle }
+import ./search
+
+fn explained(booklet: Str, placed: Str) -> List<Text> {
+  puzzle = puzzle_of(booklet)
+  placements = arrangement.parse(puzzle, placed) catch e { panic("{e.message}") }
+  find(puzzle, placements).map(fault => fault.explain(puzzle))
+}
+
+const halves = "piece a b 0,0 1,0 0,1\npicture p 0,0 1,0 1,1 0,1"
+
+test "a solution has no faults" {
+  expect explained(halves, "a at 0,0\nb turn 180 at 0,0").is_empty()
+}
+
+test "an overlap and a gap can be a quarter of a square" {
+  expect explained(halves, "a at 0,0\nb turn 90 at 0,0") == [
+    "Overlap of a and b: area 0.25, with corners 0,0 1,0 0.5,0.5",
+    "Gap: area 0.25, with corners 0.5,0.5 1,1 0,1",
+  ]
+}
+
+test "a piece that's outside leaves a gap" {
+  expect explained(halves, "a at 0,0\nb at -5,0") == [
+    "Outside the silhouette, under b: area 0.5, with corners -5,0 -4,0 -5,1",
+    "Gap: area 0.5, with corners 1,0 1,1 0,1",
+  ]
+}
+
+test "an exact cover can still misuse the pieces" {
+  expect explained(halves, "a at 0,0\na flip turn 90 at 0,0")
+    == ["Placed 2 times: a", "Not placed: b", "Flipped, though flips aren't allowed: a"]
+}
+
+test "a gap can have a hole, and a hole isn't part of the silhouette" {
+  dot = "piece dot {rectangle(1, 1)}\npicture p {rectangle(3, 3)}"
+  gap = "Gap: area 8, with corners 0,0 3,0 3,3 0,3, less a hole with corners 1,1 1,2 2,2 2,1"
+  expect explained(dot, "dot at 1,1") == [gap]
+  expect explained("{dot}\nhole 1,1 2,1 2,2 1,2", "dot at 1,1")
+    == [gap, "Outside the silhouette, under dot: area 1, with corners 1,1 2,1 2,2 1,2"]
+}
+
+type Slip = nudge(Int, model.Small, model.Small) | turn(Int, Pose) | drop(Int) | double(Int)
+type Slips = List<Slip> where it.size <= 3
+
+fn make(slip: Slip, edit placements: List<Placement>) {
+  size = placements.size
+  if size == 0 { return }
+  match slip {
+    :nudge(at, x, y) => {
+      edit place = placements[at.floor_mod(size)].at
+      place = place.plus(Point { x: x - 2, y: y - 2 })
+    }
+    :turn(at, pose) => placements[at.floor_mod(size)].pose = pose
+    :drop(at) => _ = placements.remove(at.floor_mod(size))
+    :double(at) => placements.push(placements[at.floor_mod(size)])
+  }
+}
+
+test "each triangle has just the faults that the model finds there" (seed: u32, slips: Slips) {
+  sample = brute_force.sample(seed)
+  puzzle = puzzle_of(sample.booklet)
+  solution = search.first(puzzle, [], none).0 else return
+  var placements = copy solution.placements
+  for slip in slips { make(slip, edit placements) }
+
+  faults = find(puzzle, placements)
+  placed = placements.map(each => (each.piece, puzzle.edges_of(each)))
+  for spot in model.triangles(-10, 14) {
+    here = placed.filter(each => model.winding(each.1, spot) != 0).map(each => each.0).sorted()
+    is_inside = sample.silhouette.has((spot.x, spot.y))
+    expect faults.count(fault => fault is :gap(at) and at.has(spot))
+      == Int(is_inside and here.is_empty())
+    expect faults.count(fault => fault is :overlap(_, at) and at.has(spot)) == Int(here.size > 1)
+    expect faults.count(fault => fault is :outside(_, at) and at.has(spot))
+      == Int(not is_inside and not here.is_empty())
+    for fault in faults {
+      if fault is :overlap(pieces, at) | :outside(pieces, at) and at.has(spot) {
+        expect pieces == here
+      }
+    }
+  }
+}
