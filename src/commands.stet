@@ -2,9 +2,11 @@
 import ./arrangement
 import ./booklet { Booklet }
 import ./faults { Fault }
+import ./hints
 import ./puzzle { Placement, Puzzle }
 import ./search { Limits, Outcome, Verdict }
-import ./scene
+import ./region { Spot }
+import ./scene { Scene }
 import ./text_drawing
 import ./wording
 
@@ -89,6 +91,49 @@ pub fn check(puzzle: Puzzle, placements: [Placement]) -> Answer {
 
   say("{name}: not solved, with {found.size.with_noun("fault", "faults")}")
   :no
+}
+
+// 1 gives a corner to fill, 2 adds the piece that goes there, and 3 puts it in place.
+pub type HintLevel = Int where 1 <= it <= 3, "has to be 1, 2 or 3"
+
+pub fn hint(puzzle: Puzzle, placed: [Placement], level: HintLevel, max_steps: Int?) -> Answer {
+  match hints.advise(puzzle, placed, max_steps) {
+    :solved => {
+      say("{puzzle.picture.name}: solved already")
+      :yes
+    }
+    :mend(found) => {
+      explain(puzzle, placed, found)
+      say("Put that right first.")
+      :no
+    }
+    :place(corner, next) => {
+      give_hint(puzzle, placed, corner, next, level)
+      :yes
+    }
+    :dead_end(keep) => {
+      say("This is a dead end: no solution has these pieces where they are.")
+      say(wording.way_back(puzzle, placed, keep))
+      :no
+    }
+    :no_solution(outcome) => {
+      say(wording.verdict(puzzle, outcome))
+      answer_for(outcome)
+    }
+  }
+}
+
+fn give_hint(puzzle: Puzzle, placed: [Placement], corner: Spot, next: Placement, level: HintLevel) {
+  var shown = copy placed
+  if level == 3 { shown.push(next) }
+  say(text_drawing.draw(Scene { ..scene.of_arrangement(puzzle, shown), pointer: corner }))
+  if not shown.is_empty() { say(legend(puzzle, shown)) }
+  say("\nHint 1: Fill the corner at {corner}, which is marked *.")
+  if level >= 2 {
+    say("Hint 2: Use the piece {puzzle.pieces[next.piece].name}.")
+  }
+
+  if level == 3 { say("Hint 3: {arrangement.line_for(puzzle, next)}") }
 }
 
 // Draws an arrangement, and lists its faults.

@@ -4,7 +4,7 @@ import io
 import system
 import ./arrangement
 import ./booklet { Booklet }
-import ./commands { Answer }
+import ./commands { Answer, HintLevel }
 import ./lines { Mistake }
 import ./puzzle { Placement, Puzzle }
 import ./search { Limits }
@@ -22,6 +22,7 @@ type Command =
   | verify(booklet: cli.File)  // say whether each picture can be built
   | solve(booklet: cli.File, picture: Text, Solve)  // draw solutions of a picture
   | count(booklet: cli.File, picture: Text)  // count a picture's solutions
+  | hint(booklet: cli.File, picture: Text, Hint)  // suggest the next move
   | check(booklet: cli.File, picture: Text, arrangement: cli.FileOrDash)  // explain its faults
 
 data Solve {
@@ -29,6 +30,11 @@ data Solve {
   all: Bool,          // draw every solution
   plain: Bool,        // print just the placements, for check to read
 } where not all or solutions is none, "give -n or --all, but not both"
+
+data Hint {
+  level: HintLevel = 1,     // 1 gives a corner, 2 its piece, and 3 the whole move
+  placed: cli.FileOrDash?,  // an arrangement of the pieces that are already down
+}
 
 type Count = Int where it >= 1, "has to be at least 1"
 type Flips = yes | no
@@ -39,6 +45,7 @@ Options is cli.Cli {
 }
 
 Solve is cli.Cli { solutions as "-n N" }
+Hint is cli.Cli { placed as "--from FILE" }
 
 type Refusal { message: Text }
 
@@ -81,6 +88,16 @@ fn run(options: Options) -> Answer {
       commands.solve(read_puzzle(file, picture, flips), limits, solve.plain)
     }
     :count(file, picture) => commands.count(read_puzzle(file, picture, flips), max_steps)
+    :hint(file, picture, hint) => {
+      chosen = read_puzzle(file, picture, flips)
+      placed: List<Placement> = if hint.placed is some(so_far) {
+        read_arrangement(so_far, chosen)
+      } else {
+        []
+      }
+
+      commands.hint(chosen, placed, hint.level, max_steps)
+    }
     :check(file, picture, submitted) => {
       chosen = read_puzzle(file, picture, flips)
       commands.check(chosen, read_arrangement(submitted, chosen))

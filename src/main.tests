@@ -162,3 +162,37 @@ test "check draws and explains the faults" with scenarios {
       == refuses("broken:2: the booklet has no piece called \"piece\"")
   })
 }
+
+test "each level of hint gives away a little more" with scenarios {
+  with_tool(() => {
+    empty = "  0   1\n0 *---+\n  |. .|\n1 +---+\n"
+    first = "\nHint 1: Fill the corner at 0,0, which is marked *."
+    second = "{first}\nHint 2: Use the piece half1."
+    expect run_command("hint one square") == prints(0, empty + first)
+    expect run_command("hint one square --level 2") == prints(0, empty + second)
+    expect run_command("hint one square --level 3") == prints(
+      0,
+      "  0   1\n0 *---+\n  |A/.|\n1 +---+\nhalf1 at 0,0  # A\n{second}\nHint 3: half1 at 0,0",
+    )
+    expect run_command("hint one square --level {each(0, 4)}").exit_code == 2
+  })
+}
+
+test "a hint builds on the player's pieces, or says why it can't" with scenarios {
+  with_tool(() => {
+    next = run_command("hint one square --level 3 --from -", input: "half1 turn 90 at 0,0")
+    expect next.exit_code == 0 and next.stdout.ends_with("Hint 3: half2 turn 270 at 0,0\n")
+    expect run_command("hint one square --from -", input: "half1 at 0,0\nhalf2 turn 180 at 0,0")
+      == prints(0, "square: solved already")
+    expect run_command("hint shapes bar --from -", input: "slant at 0,0\nhalf1 at 0,0").exit_code
+      == 1
+    expect run_command("hint shapes bar --from -", input: "half1 at 0,0") == prints(1, """
+      This is a dead end: no solution has these pieces where they are.
+      Take back half1, and it can be finished.
+      """)
+
+    impossible = run_command("hint shapes big --from -", input: "half1 at 0,0")
+    expect impossible.exit_code == 1 and impossible.stdout.starts_with("big: impossible")
+    expect run_command("hint one square --max-steps 0").exit_code == 3
+  })
+}

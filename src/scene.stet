@@ -3,15 +3,15 @@ import ./faults { Fault }
 import ./grid { Frame }
 import ./overlay
 import ./puzzle { Picture, Piece, Placement, Puzzle }
-import ./region { Region }
+import ./region { Region, Spot }
 
 // A piece is known by its index in the booklet, so it looks the same in every drawing.
 pub type Fill = uncovered | piece(Size) | overlap | outside
 
 pub data Layer { fill: Fill, region: Region }
 
-// Later layers are drawn over earlier ones.
-pub data Scene { title: Text, layers: List<Layer> }
+// Later layers are drawn over earlier ones. `pointer` is the corner that a hint is about.
+pub data Scene { title: Text, layers: List<Layer>, pointer: Spot? = none }
 
 pub fn of_piece(index: Size, piece: Piece) -> Scene {
   Scene { title: piece.name, layers: [Layer { fill: :piece(index), region: piece.shape.region }] }

@@ -23,6 +23,7 @@ pub fn draw(drawn: Scene) -> Text {
     for corner in corners { canvas.put(corner, '+') }
   }
 
+  if drawn.pointer is some(corner) { canvas.put(corner, '*') }
   canvas.text()
 }
 

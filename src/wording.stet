@@ -1,5 +1,5 @@
 // Puts the outcome of a search into words.
-import ./puzzle { Puzzle }
+import ./puzzle { Placement, Puzzle }
 import ./search { Outcome }
 
 pub fn verdict(puzzle: Puzzle, outcome: Outcome) -> Text {
@@ -21,6 +21,13 @@ pub fn count(puzzle: Puzzle, outcome: Outcome) -> Text {
     :found_enough => "{name}: at least {solutions}"
     :out_of_steps => "{name}: at least {solutions}. {stopped(outcome)}"
   }
+}
+
+// Says how to get out of a dead end, if the first `keep` placements are known to lead somewhere.
+pub fn way_back(puzzle: Puzzle, placed: [Placement], keep: Size?) -> Text {
+  kept = keep else return "The search for how many to take back was stopped."
+  names = placed[kept..].map(each => puzzle.pieces[each.piece].name).join(", ")
+  "Take back {names}, and it can be finished."
 }
 
 // The placements that a count, or a claim of impossibility, is about.
