@@ -4,9 +4,9 @@ import ./booklet { Booklet }
 import ./faults { Fault }
 import ./hints
 import ./puzzle { Placement, Puzzle }
-import ./search { Limits, Outcome, Verdict }
 import ./region { Spot }
 import ./scene { Scene }
+import ./search { Limits, Outcome, Verdict }
 import ./text_drawing
 import ./wording
 
@@ -28,27 +28,52 @@ fn say(text: Str) {
   _ = Stdout.flush()
 }
 
-pub fn show(book: Booklet) -> Answer {
+// The scenes for an SVG file, if one was asked for. Every command adds at least one.
+pub data Sheet { is_wanted: Bool, scenes: List<Scene> = [] }
+
+fn Sheet.add(edit self, take drawn: Scene) {
+  if @is_wanted { @scenes.push(drawn) }
+}
+
+// Prints the scene too.
+fn Sheet.draw(edit self, take drawn: Scene) {
+  say(text_drawing.draw(drawn))
+  @add(drawn)
+}
+
+// Adds the bare silhouette, for a search that has no solution to show.
+fn Sheet.add_verdict(edit self, puzzle: Puzzle, outcome: Outcome) {
+  title = "{puzzle.picture.name}: {outcome.verdict().name}"
+  @add(Scene { ..scene.of_picture(puzzle.picture), title })
+}
+
+pub fn show(book: Booklet, edit sheet: Sheet) -> Answer {
   for index, piece in book.pieces {
     say("Piece {piece.name}, area {piece.shape.region.area()}")
-    say("{text_drawing.draw(scene.of_piece(index, piece))}\n")
+    sheet.draw(scene.of_piece(index, piece))
+    say("")
   }
 
   for picture in book.pictures {
     say("Picture {picture.name}, area {picture.shape.region.area()}")
-    say("{text_drawing.draw(scene.of_picture(picture))}\n")
+    sheet.draw(scene.of_picture(picture))
+    say("")
   }
 
   :yes
 }
 
-pub fn verify(book: Booklet, max_steps: Int?) -> Answer {
+pub fn verify(book: Booklet, max_steps: Int?, edit sheet: Sheet) -> Answer {
   var verdicts = List<Verdict>()
   for picture in book.pictures {
     puzzle = book.puzzle(picture)
-    (_, outcome) = search.first(puzzle, [], max_steps)
+    (found, outcome) = search.first(puzzle, [], max_steps)
     say(wording.verdict(puzzle, outcome))
     verdicts.push(outcome.verdict())
+    match found {
+      some(solution) => sheet.add(scene.of_arrangement(puzzle, solution.placements))
+      none => sheet.add_verdict(puzzle, outcome)
+    }
   }
 
   built = verdicts.count(verdict => verdict == :buildable)
@@ -56,33 +81,34 @@ pub fn verify(book: Booklet, max_steps: Int?) -> Answer {
   if verdicts.has(:impossible) { :no } else if verdicts.has(:undecided) { :undecided } else { :yes }
 }
 
-pub fn count(puzzle: Puzzle, max_steps: Int?) -> Answer {
+pub fn count(puzzle: Puzzle, max_steps: Int?, edit sheet: Sheet) -> Answer {
   outcome = search.run(puzzle, [], Limits { steps: max_steps }, _ => {})
   say(wording.count(puzzle, outcome))
+  sheet.add_verdict(puzzle, outcome)
   answer_for(outcome)
 }
 
 // If `is_plain`, there are no drawings, and all but the placements are comments.
-pub fn solve(puzzle: Puzzle, limits: Limits, is_plain: Bool) -> Answer {
+pub fn solve(puzzle: Puzzle, limits: Limits, is_plain: Bool, edit sheet: Sheet) -> Answer {
   prefix = if is_plain { "# " } else { "" }
   var number = 0
   outcome = search.run(puzzle, [], limits, solution => {
     number += 1
     say("{prefix}Solution {number}")
-    if not is_plain {
-      say(text_drawing.draw(scene.of_arrangement(puzzle, solution.placements)))
-    }
-
+    var drawn = scene.of_arrangement(puzzle, solution.placements)
+    drawn.title.add(", solution {number}")
+    if is_plain { sheet.add(drawn) } else { sheet.draw(drawn) }
     say("{legend(puzzle, solution.placements)}\n")
   })
 
   say("{prefix}{wording.count(puzzle, outcome)}")
+  if outcome.found == 0 { sheet.add_verdict(puzzle, outcome) }
   answer_for(outcome)
 }
 
-pub fn check(puzzle: Puzzle, placements: [Placement]) -> Answer {
+pub fn check(puzzle: Puzzle, placements: [Placement], edit sheet: Sheet) -> Answer {
   found = faults.find(puzzle, placements)
-  explain(puzzle, placements, found)
+  explain(puzzle, placements, found, edit sheet)
   name = puzzle.picture.name
   if found.is_empty() {
     say("{name}: solved. Every piece is used once, and the silhouette is covered exactly.")
@@ -96,37 +122,53 @@ pub fn check(puzzle: Puzzle, placements: [Placement]) -> Answer {
 // 1 gives a corner to fill, 2 adds the piece that goes there, and 3 puts it in place.
 pub type HintLevel = Int where 1 <= it <= 3, "has to be 1, 2 or 3"
 
-pub fn hint(puzzle: Puzzle, placed: [Placement], level: HintLevel, max_steps: Int?) -> Answer {
+pub fn hint(
+  puzzle: Puzzle,
+  placed: [Placement],
+  level: HintLevel,
+  max_steps: Int?,
+  edit sheet: Sheet,
+) -> Answer {
   match hints.advise(puzzle, placed, max_steps) {
     :solved => {
       say("{puzzle.picture.name}: solved already")
+      sheet.add(scene.of_arrangement(puzzle, placed))
       :yes
     }
     :mend(found) => {
-      explain(puzzle, placed, found)
+      explain(puzzle, placed, found, edit sheet)
       say("Put that right first.")
       :no
     }
     :place(corner, next) => {
-      give_hint(puzzle, placed, corner, next, level)
+      give_hint(puzzle, placed, corner, next, level, edit sheet)
       :yes
     }
     :dead_end(keep) => {
       say("This is a dead end: no solution has these pieces where they are.")
       say(wording.way_back(puzzle, placed, keep))
+      sheet.add(scene.of_arrangement(puzzle, placed))
       :no
     }
     :no_solution(outcome) => {
       say(wording.verdict(puzzle, outcome))
+      sheet.add_verdict(puzzle, outcome)
       answer_for(outcome)
     }
   }
 }
 
-fn give_hint(puzzle: Puzzle, placed: [Placement], corner: Spot, next: Placement, level: HintLevel) {
+fn give_hint(
+  puzzle: Puzzle,
+  placed: [Placement],
+  corner: Spot,
+  next: Placement,
+  level: HintLevel,
+  edit sheet: Sheet,
+) {
   var shown = copy placed
   if level == 3 { shown.push(next) }
-  say(text_drawing.draw(Scene { ..scene.of_arrangement(puzzle, shown), pointer: corner }))
+  sheet.draw(Scene { ..scene.of_arrangement(puzzle, shown), pointer: corner })
   if not shown.is_empty() { say(legend(puzzle, shown)) }
   say("\nHint 1: Fill the corner at {corner}, which is marked *.")
   if level >= 2 {
@@ -137,10 +179,10 @@ fn give_hint(puzzle: Puzzle, placed: [Placement], corner: Spot, next: Placement,
 }
 
 // Draws an arrangement, and lists its faults.
-fn explain(puzzle: Puzzle, placements: [Placement], found: [Fault]) {
+fn explain(puzzle: Puzzle, placements: [Placement], found: [Fault], edit sheet: Sheet) {
   var drawn = scene.of_arrangement(puzzle, placements)
   for fault in found { drawn.mark(fault) }
-  say(text_drawing.draw(drawn))
+  sheet.draw(drawn)
   if not found.is_empty() { say(text_drawing.key) }
   if not placements.is_empty() { say(legend(puzzle, placements)) }
   say("")

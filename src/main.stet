@@ -4,16 +4,18 @@ import io
 import system
 import ./arrangement
 import ./booklet { Booklet }
-import ./commands { Answer, HintLevel }
+import ./commands { Answer, HintLevel, Sheet }
 import ./lines { Mistake }
 import ./puzzle { Placement, Puzzle }
 import ./search { Limits }
+import ./svg_drawing
 
 // Solves and checks silhouette puzzles. It exits with 0 for yes, 1 for no, 2 for a mistake in the
 // input, and 3 if a search was stopped before it could answer.
 data Options {
   flips: Flips?,      // whether pieces may be flipped, whatever the booklet says
   max_steps: Steps?,  // stop each search after it has put down N pieces
+  svg: cli.File?,     // also draw the answer in an SVG file
   command: Command,
 }
 
@@ -77,17 +79,18 @@ fn read_arrangement(file: cli.FileOrDash, puzzle: Puzzle) -> List<Placement> {
   arrangement.parse(puzzle, text) catch mistake { fail refusal(file.text(), mistake) }
 }
 
-fn run(options: Options) -> Answer {
+fn dispatch(options: Options, edit sheet: Sheet) -> Answer {
   (flips, max_steps) = (options.flips, options.max_steps)
   match options.command {
-    :show(file) => commands.show(read_booklet(file, flips))
-    :verify(file) => commands.verify(read_booklet(file, flips), max_steps)
+    :show(file) => commands.show(read_booklet(file, flips), edit sheet)
+    :verify(file) => commands.verify(read_booklet(file, flips), max_steps, edit sheet)
     :solve(file, picture, solve) => {
       solutions: Int? = if solve.all { none } else { solve.solutions else 1 }
       limits = Limits { solutions, steps: max_steps }
-      commands.solve(read_puzzle(file, picture, flips), limits, solve.plain)
+      commands.solve(read_puzzle(file, picture, flips), limits, solve.plain, edit sheet)
     }
-    :count(file, picture) => commands.count(read_puzzle(file, picture, flips), max_steps)
+    :count(file, picture) =>
+      commands.count(read_puzzle(file, picture, flips), max_steps, edit sheet)
     :hint(file, picture, hint) => {
       chosen = read_puzzle(file, picture, flips)
       placed: List<Placement> = if hint.placed is some(so_far) {
@@ -96,13 +99,39 @@ fn run(options: Options) -> Answer {
         []
       }
 
-      commands.hint(chosen, placed, hint.level, max_steps)
+      commands.hint(chosen, placed, hint.level, max_steps, edit sheet)
     }
     :check(file, picture, submitted) => {
       chosen = read_puzzle(file, picture, flips)
-      commands.check(chosen, read_arrangement(submitted, chosen))
+      commands.check(chosen, read_arrangement(submitted, chosen), edit sheet)
     }
   }
+}
+
+fn Command.inputs(self) -> List<cli.File?> {
+  match self {
+    :show(file) | :verify(file) | :solve(file, _, _) | :count(file, _) => [file]
+    :hint(file, _, hint) => [file, hint.placed?.file()]
+    :check(file, _, submitted) => [file, submitted.file()]
+  }
+}
+
+fn run(options: Options) -> Answer {
+  for input in options.command.inputs() {
+    if input is some(file)
+        and options.svg is some(svg)
+        and io.is_same_file(file.path(), svg.path()) {
+      fail Refusal { message: "--svg would overwrite {file.text()}" }
+    }
+  }
+
+  var sheet = Sheet { is_wanted: options.svg is not none }
+  answer = dispatch(options, edit sheet)
+  if options.svg is some(svg) {
+    io.save_or_print(svg.path(), add => add(svg_drawing.draw(sheet.scenes)))
+  }
+
+  answer
 }
 
 fn main() -> u8 {

@@ -1,5 +1,5 @@
 // These tests run the real main on a simulated machine.
-import server/scenarios { CommandResult, run_command, start_command }
+import server/scenarios { CommandResult, read_file, run_command, start_command, write_file }
 
 const shapes = """
   piece half1 half2 0,0 1,0 0,1
@@ -194,5 +194,42 @@ test "a hint builds on the player's pieces, or says why it can't" with scenarios
     impossible = run_command("hint shapes big --from -", input: "half1 at 0,0")
     expect impossible.exit_code == 1 and impossible.stdout.starts_with("big: impossible")
     expect run_command("hint one square --max-steps 0").exit_code == 3
+  })
+}
+
+fn svg_from(arguments: Str, input: Str = "") -> Text {
+  expect run_command("{arguments} --svg out.svg", input) == run_command(arguments, input)
+  read_file("out.svg") else panic("there's no drawing")
+}
+
+test "every command can draw its answer as an SVG" with scenarios {
+  with_tool(() => {
+    expect svg_from("show one").contains(">half2</text>")
+    expect svg_from("verify shapes").contains(">mirrored: impossible</text>")
+    expect svg_from("count one square").contains(">square: buildable</text>")
+    expect svg_from("solve one square --all").contains(">square, solution 2</text>")
+    expect svg_from("solve one square --max-steps 0").contains(">square: undecided</text>")
+    expect svg_from("hint shapes big").contains(">big: impossible</text>")
+    expect svg_from("hint shapes bar --from -", "half1 at 0,0").contains(">A</text>")
+    expect svg_from("hint one square --from -", "half1 at 0,0\nhalf2 turn 180 at 0,0")
+      .contains(">B</text>")
+
+    // A hint's drawing gives away no more than its words.
+    early = svg_from("hint one square --level 2")
+    expect early.contains("<circle") and not early.contains(">A</text>")
+
+    expect svg_from("check one square -", "half1 at 0,0\nhalf2 turn 90 at 0,0")
+      .contains(`d="M20.00 44.00L300.00 44.00L160.00 184.00Z" fill="#e02424"`)
+  })
+}
+
+test "a drawing never replaces an input" with scenarios {
+  with_tool(() => {
+    write_file("mine", "half1 at 0,0")
+    expect run_command("verify one --svg ./one") == refuses("--svg would overwrite one")
+    expect run_command("{each("check one square", "hint one square --from")} mine --svg mine")
+      == refuses("--svg would overwrite mine")
+    expect read_file("one") == one and read_file("mine") == "half1 at 0,0"
+    expect run_command("verify one --svg missing/out.svg").exit_code == 2
   })
 }
