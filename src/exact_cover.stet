@@ -18,6 +18,15 @@ pub spec fn crossing(edge: Edge, spot: Spot) -> Int {
 // How many times the edges wind clockwise around a spot: 1 inside a shape, and 0 outside.
 pub spec fn depth(edges: [Edge], spot: Spot) -> Int { edges.sum(edge => crossing(edge, spot)) }
 
+// This holds `depth` to its meaning on a shape with a level, an upright and a diagonal edge.
+pub proof fn depth_of_a_triangle(top: Edge, slope: Edge, side: Edge, spot: Spot) {
+  require top.to == slope.from, slope.to == side.from, side.to == top.from
+  require top.from == Point { x: 0, y: 0 }, top.to == Point { x: 3, y: 0 }
+  require slope.to == Point { x: 0, y: 3 }
+
+  claim depth([top, slope, side], spot) == Int(spot.x >= 0 and spot.y >= 0 and spot.x + spot.y < 12)
+}
+
 // The spots that are below the level `top` and to the right of a line. It's measured in squares.
 data Wedge { top: Int, x_at_zero: Int, slant: Int }
 

@@ -81,9 +81,28 @@ pub fn Pose.apply(self, point: Point) -> Point {
   }
 }
 
+spec fn squared_distance(a: Point, b: Point) -> Int {
+  (a.x - b.x) * (a.x - b.x) + (a.y - b.y) * (a.y - b.y)
+}
+
+// Twice a triangle's area, which is negative if its corners go counterclockwise.
+spec fn twist(a: Point, b: Point, c: Point) -> Int {
+  (b.x - a.x) * (c.y - a.y) - (b.y - a.y) * (c.x - a.x)
+}
+
+// No pose stretches a piece, and only a flip makes it into its mirror image.
+pub proof fn poses_are_rigid(pose: Pose, a: Point, b: Point, c: Point) {
+  claim squared_distance(pose.apply(a), pose.apply(b)) == squared_distance(a, b)
+  claim twist(pose.apply(a), pose.apply(b), pose.apply(c))
+    == if pose.is_flipped { -twist(a, b, c) } else { twist(a, b, c) }
+}
+
 // Applies the pose, and then shifts. A flip also reverses the edge, which keeps the piece on the
 // same side of it.
 pub fn Edge.moved(self, pose: Pose, shift: Point) -> Edge {
+  claim (if pose.is_flipped { (result.to, result.from) } else { (result.from, result.to) })
+    == (pose.apply(@from).plus(shift), pose.apply(@to).plus(shift))
+
   edge = Edge { from: pose.apply(@from).plus(shift), to: pose.apply(@to).plus(shift) }
   if pose.is_flipped { edge.reversed() } else { edge }
 }

@@ -66,6 +66,12 @@ pub fn Shape.is_joined(self) -> Bool { overlay([@edges]).size == 1 }
 
 // Returns its edges in this pose, with the top left corner of its frame at `at`.
 pub fn Shape.placed(self, pose: Pose, at: Point) -> List<Edge> {
+  // The piece moves as a whole.
+  claim result.size == @edges.size
+  claim every index, edge in @edges {
+    result[index] == edge.moved(pose, at.minus(@frame.posed(pose).top_left))
+  }
+
   shift = at.minus(@frame.posed(pose).top_left)
   @edges.map(edge => edge.moved(pose, shift))
 }
