@@ -145,7 +145,7 @@ pub fn hint(
       :yes
     }
     :dead_end(keep) => {
-      say("This is a dead end: no solution has these pieces where they are.")
+      say(wording.dead_end(puzzle))
       say(wording.way_back(puzzle, placed, keep))
       sheet.add(scene.of_arrangement(puzzle, placed))
       :no

@@ -187,7 +187,7 @@ test "a hint builds on the player's pieces, or says why it can't" with scenarios
     expect run_command("hint shapes bar --from -", input: "slant at 0,0\nhalf1 at 0,0").exit_code
       == 1
     expect run_command("hint shapes bar --from -", input: "half1 at 0,0") == prints(1, """
-      This is a dead end: no solution has these pieces where they are.
+      This is a dead end: it can't be finished on the grid with quarter turns and no flips.
       Take back half1, and it can be finished.
       """)
 

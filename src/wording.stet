@@ -23,6 +23,10 @@ pub fn count(puzzle: Puzzle, outcome: Outcome) -> Text {
   }
 }
 
+pub fn dead_end(puzzle: Puzzle) -> Text {
+  "This is a dead end: it can't be finished {scope(puzzle)}."
+}
+
 // Says how to get out of a dead end, if the first `keep` placements are known to lead somewhere.
 pub fn way_back(puzzle: Puzzle, placed: [Placement], keep: Size?) -> Text {
   kept = keep else return "The search for how many to take back was stopped."
