@@ -1,0 +1,42 @@
+#!/bin/sh
+# Solves and checks puzzles far larger than any wooden one with the built program, $PROGRAM.
+set -eu
+
+solve_and_check() {
+  "$PROGRAM" solve "$1" p --plain > solution
+  "$PROGRAM" hint "$1" p --level 3 > hint
+  grep -q '^Hint 3' hint
+  "$PROGRAM" check "$1" p solution --svg drawing.svg > report
+  grep -q '^p: solved' report
+}
+
+# 20,000 pieces.
+{
+  echo "piece $(seq -s ' ' 20000) 0,0 1,0 0,1"
+  echo 'picture p 0,0 100,0 100,100 0,100'
+} > many
+solve_and_check many
+
+# 900 holes, with a neck between each and the next.
+{
+  echo "piece $(seq -s ' ' 2821) 0,0 1,0 1,1 0,1"
+  echo 'picture p 0,0 61,0 61,61 0,61'
+  for x in $(seq 1 2 59); do
+    for y in $(seq 1 2 59); do
+      echo "hole $x,$y $((x + 1)),$y $((x + 1)),$((y + 1)) $x,$((y + 1))"
+    done
+  done
+} > holes
+solve_and_check holes
+
+# The largest coordinates, and a piece that's placed as far out as it can be.
+far=100000000
+{
+  echo "piece a b -$far,-$far $far,-$far -$far,$far"
+  echo "picture p -$far,-$far $far,-$far $far,$far -$far,$far"
+} > huge
+solve_and_check huge
+code=0
+echo "a turn 180 at $far,$far" | "$PROGRAM" check huge p - --svg drawing.svg > report || code=$?
+test "$code" = 1
+grep -q '^Outside the silhouette, under a: area 20000000000000000,' report
