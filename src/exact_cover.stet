@@ -87,9 +87,6 @@ fn have_same_wedges(first: [Wedge], second: [Wedge]) -> Bool {
   (a, b) = (first.sorted(), second.sorted())
   prove every spot: Spot {
     wedges_at(a, spot) == wedges_at(first, spot) and wedges_at(b, spot) == wedges_at(second, spot)
-  } by {
-    permutation_sum(a, first, each => in_wedge(each, spot))
-    permutation_sum(b, second, each => in_wedge(each, spot))
   }
 
   a == b
