@@ -1,5 +1,6 @@
 // These tests run the real main on a simulated machine.
 import server/scenarios { CommandResult, read_file, run_command, start_command, write_file }
+import ./samples { copies, rectangle, tangram }
 
 const shapes = """
   piece half1 half2 0,0 1,0 0,1
@@ -62,11 +63,90 @@ test "a stopped search claims no more than it found" with scenarios {
   })
 }
 
+// It has four solutions, as each square can be cut along either diagonal.
+fn write_four_halves() {
+  write_file("book", "{copies(4, "half", "0,0 1,0 0,1")}picture bar {rectangle(2, 1)}")
+}
+
+test "solve and count exit with 3 when they're stopped, however many they found" with scenarios {
+  with_tool(() => {
+    write_four_halves()
+    stopped = run_command("{each("count", "solve --all", "solve -n 4")} book bar --max-steps 10")
+    expect stopped.exit_code == 3
+    expect stopped.stdout.ends_with(
+      "bar: at least 3 solutions. The search was stopped after 10 steps.\n"
+    )
+  })
+}
+
+test "solve stops at the number of solutions that was asked for" with scenarios {
+  with_tool(() => {
+    write_four_halves()
+    wanted = each(2, 3)
+    solved = run_command("solve book bar -n {wanted}")
+    expect solved.exit_code == 0 and solved.stdout.count("Solution ") == wanted
+    expect solved.stdout.ends_with("bar: at least {wanted} solutions\n")
+  })
+}
+
+test "every command obeys --flips, or else the booklet" with scenarios {
+  with_tool(() => {
+    (line, option, allows_flips) = each(
+      ("", "", false),
+      ("", " --flips yes", true),
+      ("flips no", " --flips yes", true),
+      ("flips yes", "", true),
+      ("flips yes", " --flips no", false),
+    )
+
+    write_file("book", "{line}\npiece slant 0,0 1,0 2,1 1,1\npicture mirrored 1,0 2,0 1,1 0,1")
+    write_file("mine", "slant flip at 0,0")
+    for command in [
+      "verify book",
+      "solve book mirrored",
+      "count book mirrored",
+      "hint book mirrored",
+      "hint book mirrored --from mine",
+      "check book mirrored mine",
+    ] {
+      expect run_command("{command}{option}").exit_code == if allows_flips { 0 } else { 1 }
+    }
+  })
+}
+
+// What a search of ten steps finds out about each of these, with the tangram's pieces.
+table Picture | corners: Str      | verdict: Str {
+  mountain    | "4,0 8,4 0,4"     | "can be built"
+  square      | "0,0 4,0 4,4 0,4" | "undecided"
+  speck       | "0,0 1,0 0,1"     | "impossible"
+}
+
+test "an impossible picture outweighs an undecided one, in either order" with scenarios {
+  with_tool(() => {
+    (first, second) = (each(Picture.all), each(Picture.all))
+    pictures = "picture first {first.corners}\npicture second {second.corners}"
+    write_file("book", "flips yes\n{tangram}\n{pictures}")
+    verified = run_command("verify book --max-steps 10")
+    lines = verified.stdout.lines()
+    expect lines[0].starts_with("first: {first.verdict}")
+    expect lines[1].starts_with("second: {second.verdict}")
+
+    both = [first, second]
+    expect lines[2] == "Built {both.count(picture => picture == :mountain)} of 2 pictures."
+    expect verified.exit_code
+      == if both.has(:speck) { 1 } else if both.has(:square) { 3 } else { 0 }
+  })
+}
+
 test "bad input is refused" with scenarios {
   with_tool(() => {
     expect run_command("verify missing") == refuses("missing: no such file or folder")
     expect run_command("verify broken")
       == refuses("broken:2: the edge from 2,0 to 0,1 is neither straight nor diagonal")
+    write_file("empty", "")
+    expect run_command("verify empty") == refuses("empty: the booklet has no pieces")
+    write_file("binary", [0xff])
+    expect run_command("check one square binary") == refuses("binary: it isn't UTF-8 text")
     expect run_command("count one cat") == refuses("one has no picture called cat. It has square")
     expect run_command("verify one --max-steps -1").exit_code == 2
     expect run_command("--help").stdout.contains("usage")
