@@ -2,7 +2,8 @@ import random
 import ./arrangement
 import ./brute_force
 import ./grid { Point, Pose }
-import ./samples { puzzle_of, rectangle, tangram }
+import ./model { Small }
+import ./samples { copies, puzzle_of, rectangle, tangram }
 
 fn advice_after(placed: Str, max_steps: Int? = none) -> Advice {
   puzzle = puzzle_of("flips yes\n{tangram}\npicture square {rectangle(4, 4)}")
@@ -12,6 +13,7 @@ fn advice_after(placed: Str, max_steps: Int? = none) -> Advice {
 test "a broken rule comes before any hint" {
   expect advice_after("large1 at 0,0\nlarge2 at 0,0") is :mend([:overlap(_, _)])
   expect advice_after("large1 at 1,0") is :mend([:outside(_, _)])
+  expect advice_after("large1 at 0,0\nlarge1 turn 180 at 0,2") is :mend([:repeated(0, 2)])
 }
 
 test "a dead end says how many pieces can stay" {
@@ -23,6 +25,21 @@ test "a stopped search doesn't blame the player" {
   expect advice_after("large1 at 0,0", max_steps: 1) is :no_solution(outcome)
     and outcome.verdict() == :undecided
   expect advice_after("large1 at 0,1", max_steps: 1) is :dead_end(none)
+}
+
+test "a dead end can come after many right moves" {
+  // The fourth domino shuts in the square at 0,3.
+  puzzle = puzzle_of("{copies(8, "d", rectangle(2, 1))}picture p {rectangle(4, 4)}")
+  moves = "d0 at 0,0\nd1 at 0,1\nd2 at 0,2\nd3 at 1,3\nd4 at 2,0"
+  expect advise(puzzle, arrangement.parse(puzzle, moves), none) is :dead_end(some(3))
+}
+
+test "a stopped search isn't taken as a reason to take back more" {
+  // The small triangle can stay, but that takes more steps to find out than a fresh start does.
+  moves = "small1 turn 180 at 2,3\nlarge1 at 0,1"
+  expect advice_after(moves) is :dead_end(some(1))
+  expect advice_after("", max_steps: 15) is :place(_, _)
+  expect advice_after(moves, max_steps: 15) is :dead_end(none)
 }
 
 test "following the hints solves any puzzle that can be solved" (seed: u32) {
@@ -43,29 +60,92 @@ test "following the hints solves any puzzle that can be solved" (seed: u32) {
   expect advise(puzzle, placed, none) is :solved
 }
 
-test "advice on a player's own moves agrees with brute force" (seed: u32) {
-  sample = brute_force.sample(seed)
-  puzzle = puzzle_of(sample.booklet)
-  var rng = random.new(seed), placed = List<Placement>()
+// Adds up to `count` moves that break no rule, but may lead nowhere.
+fn add_guesses(puzzle: Puzzle, seed: Int, count: Int, edit placed: List<Placement>) {
+  var rng = random.new(seed)
+  most = placed.size + count
   for _ in 0..200 {
     at = Point { x: rng.between(-2, 3), y: rng.between(-2, 3) }
     pose = grid.poses(true)[rng.below(8)]
     tried = Placement { piece: rng.below(puzzle.pieces.size), pose, at }
-    if placed.size < 2
+    if placed.size < most
         and faults.find(puzzle, copy placed + [tried]).all(each => each.is_only_unfinished()) {
       placed.push(tried)
     }
   }
+}
 
+// The player makes `right` moves from a solution, if there is one, and then guesses. Returns the
+// advice with no limit, after trying every limit that's low enough to stop a search.
+fn compare_with_brute_force(seed: Int, right: Size, guesses: Int) -> Advice {
+  sample = brute_force.sample(seed)
+  puzzle = puzzle_of(sample.booklet)
+  var placed = List<Placement>()
+  if search.first(puzzle, [], none).0 is some(whole) {
+    placed.extend(whole.placements.last_items(right))
+  }
+
+  add_guesses(puzzle, seed, guesses, edit placed)
   all = brute_force.partitions(sample.pieces, sample.silhouette, sample.allows_flips).keys()
-  match advise(puzzle, placed, none) {
-    :solved => expect placed.size == puzzle.pieces.size
-    :place(_, next) => expect can_finish(puzzle, copy placed + [next], all)
+  advice = advise(puzzle, placed, none)
+  match advice {
+    :solved => expect placed.size == puzzle.pieces.size and can_finish(puzzle, placed, all)
+    :place(corner, next) => {
+      expect can_finish(puzzle, copy placed + [next], all)
+      expect fills_corner(sample, puzzle, placed, next, corner)
+    }
     :dead_end(some(keep)) => expect can_finish(puzzle, placed[..keep], all)
       and not can_finish(puzzle, placed[..keep + 1], all)
-    :no_solution(_) => expect all.is_empty()
+    :no_solution(outcome) => expect all.is_empty() and outcome.verdict() == :impossible
     :mend(_) | :dead_end(none) => panic("the moves were legal, and there was no limit")
   }
+
+  // A limit can withhold advice, but can't change it.
+  var limit = 0
+  loop {
+    match advise(puzzle, placed, limit) {
+      :no_solution(outcome) if outcome.verdict() == :undecided => expect outcome.steps == limit
+      :dead_end(none) => expect not can_finish(puzzle, placed, all)
+      limited => {
+        expect limited == advice
+        return advice
+      }
+    }
+
+    limit += 1
+  }
+}
+
+test "advice on a player's own moves agrees with brute force" (seed: u32) {
+  _ = compare_with_brute_force(seed, right: 0, guesses: 2)
+}
+
+test "so does advice after some right moves" (seed: u32, right: Small, guesses: Small) {
+  _ = compare_with_brute_force(seed, right, guesses)
+}
+
+// Returns whether the piece covers part of an angle of what's free, and that angle is convex.
+fn fills_corner(
+  sample: brute_force.Sample,
+  puzzle: Puzzle,
+  placed: [Placement],
+  next: Placement,
+  corner: Spot,
+) -> Bool {
+  taken = placed.flat_map(each => brute_force.cells_of(puzzle.edges_of(each)))
+  own = brute_force.cells_of(puzzle.edges_of(next))
+
+  // These are the eight triangles that meet there, in order.
+  around = [(2, 1), (1, 2), (-1, 2), (-2, 1), (-2, -1), (-1, -2), (1, -2), (2, -1)].map(
+    ((x, y)) => (corner.x + x, corner.y + y)
+  )
+  is_free = around.map(cell => sample.silhouette.has(cell) and not taken.has(cell))
+  for start in 0..8 {
+    is_first = own.has(around[start]) and not is_free[(start + 7) % 8]
+    if is_first and [1, 2, 3].any(ahead => not is_free[(start + ahead) % 8]) { return true }
+  }
+
+  false
 }
 
 fn can_finish(puzzle: Puzzle, placed: [Placement], all: [brute_force.Partition]) -> Bool {

@@ -277,6 +277,52 @@ test "a hint builds on the player's pieces, or says why it can't" with scenarios
   })
 }
 
+test "every level of hint is about the same move, whichever pieces are down" with scenarios {
+  with_tool(() => {
+    expect run_command("hint shapes bar --level 3 --from -", input: "slant at 0,0")
+      == prints(0, """
+          0   1   2
+        0 *---+---+
+          |A\\C C\\.|
+        1 +---+---+
+        half1 turn 270 at 0,0  # A
+        slant at 0,0           # C
+
+        Hint 1: Fill the corner at 0,0, which is marked *.
+        Hint 2: Use the piece half1.
+        Hint 3: half1 turn 270 at 0,0
+        """)
+    expect run_command("hint shapes mirrored --flips yes --level 2").stdout
+      .ends_with("Hint 2: Use the piece slant.\n")
+  })
+}
+
+test "a dead end names just the pieces to take back" with scenarios {
+  with_tool(() => {
+    write_file("book", "flips yes\n{tangram}\npicture square {rectangle(4, 4)}")
+    write_file("mine", "small1 turn 180 at 2,3\nlarge1 at 0,1\nsmall2 at 0,0")
+    dead_end = "This is a dead end: it can't be finished on the grid with quarter turns and flips."
+    expect run_command("hint book square --from mine")
+      == prints(1, "{dead_end}\nTake back large1, small2, and it can be finished.")
+    expect run_command("hint book square --from mine --max-steps 15")
+      == prints(1, "{dead_end}\nThe search for how many to take back was stopped.")
+  })
+}
+
+test "a hint explains a broken rule, and not what's only unfinished" with scenarios {
+  with_tool(() => {
+    refused = run_command("hint shapes bar --from -", input: "slant at 0,0\nhalf1 turn 90 at 0,0")
+    expect refused.exit_code == 1
+    expect refused.stdout.ends_with("""
+      # C
+
+      Overlap of half1 and slant: area 0.5, with corners 0,0 1,0 1,1
+      Put that right first.
+
+      """)
+  })
+}
+
 fn svg_from(arguments: Str, input: Str = "") -> Text {
   expect run_command("{arguments} --svg out.svg", input) == run_command(arguments, input)
   read_file("out.svg") else panic("there's no drawing")
