@@ -3,6 +3,7 @@
 import random
 import ./grid { Edge }
 import ./model
+import ./puzzle { Placement }
 
 pub type Cells = List<(Int, Int)>
 
@@ -44,6 +45,16 @@ fn catalog_cells(entry: Str) -> Cells {
 }
 
 const shapes: List<Cells> = catalog.map(entry => catalog_cells(entry))
+
+// Flips the piece, turns it clockwise, and shifts its leftmost and its topmost square to `at`.
+pub fn placed(piece: Cells, placement: Placement) -> Cells {
+  var cells = piece.map(((x, y)) => (if placement.pose.is_flipped { -x } else { x }, y))
+  for _ in 0..placement.pose.turn.degrees by 90 { cells = cells.map(((x, y)) => (-y, x)) }
+  left = cells.map(cell => cell.0.floor_div(4)).min() else panic("a piece has area")
+  top = cells.map(cell => cell.1.floor_div(4)).min() else panic("a piece has area")
+  (right, down) = (placement.at.x - left, placement.at.y - top)
+  cells.map(((x, y)) => (x + 4 * right, y + 4 * down)).sorted()
+}
 
 // Returns every way to put a piece so that it covers `target`.
 fn positions(piece: Cells, allows_flips: Bool, target: (Int, Int)) -> List<Cells> {

@@ -36,6 +36,11 @@ test "an exact cover can still misuse the pieces" {
     == ["Placed 2 times: a", "Not placed: b", "Flipped, though flips aren't allowed: a"]
 }
 
+test "a piece is reported once, however often it's repeated" {
+  expect explained(halves, "a at 0,0\na at 0,0\na at 0,0\nb turn 180 at 0,0")
+    == ["Placed 3 times: a", "Overlap of a and a and a: area 0.5, with corners 0,0 1,0 0,1"]
+}
+
 test "a gap can have a hole, and a hole isn't part of the silhouette" {
   dot = "piece dot {rectangle(1, 1)}\npicture p {rectangle(3, 3)}"
   gap = "Gap: area 8, with corners 0,0 3,0 3,3 0,3, less a hole with corners 1,1 1,2 2,2 2,1"

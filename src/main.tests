@@ -349,6 +349,39 @@ test "every command can draw its answer as an SVG" with scenarios {
   })
 }
 
+test "an SVG has each hole, fault and corner in its place" with scenarios {
+  with_tool(() => {
+    ring = "{rectangle(4, 3)}\nhole 1,1 2,1 2,2 1,2"
+    write_file("book", "piece dot {rectangle(1, 1)}\npicture ring {ring}")
+    checked = svg_from("check book ring -", "dot at 1,1")
+
+    // A square is 70 pixels wide, and 0,0 is at 20,44.
+    outline = "M20.00 44.00L300.00 44.00L300.00 254.00L20.00 254.00Z"
+    hole = "M90.00 114.00L90.00 184.00L160.00 184.00L160.00 114.00Z"
+    dot = "M90.00 114.00L160.00 114.00L160.00 184.00L90.00 184.00Z"
+    expect checked.contains("d=\"{outline}{hole}\" fill=\"#2b2d33\"")
+    expect checked.contains("d=\"{dot}\" fill=\"#b05fd6\"")
+
+    // The hint is about 2,0, and a square is 140 pixels wide.
+    expect svg_from("hint shapes bar").contains(`<circle cx="300.00" cy="44.00"`)
+  })
+}
+
+test "the answer sheet has every piece of each picture that can be built" with scenarios {
+  with_tool(() => {
+    expect svg_from("verify shapes").count(">{each("A", "B", "C")}</text>") == 2
+  })
+}
+
+test "the letters repeat after 62 pieces" with scenarios {
+  with_tool(() => {
+    write_file("book", "{copies(63, "p", rectangle(1, 1))}picture bar {rectangle(63, 1)}")
+    lines = run_command("solve book bar --plain").stdout.lines()
+    expect lines[1..64].map(line => line.last_bytes(1)).join("")
+      == "ABCDEFGHIJKLMNOPQRSTUVWXYZabcdefghijklmnopqrstuvwxyz0123456789A"
+  })
+}
+
 test "a drawing never replaces an input" with scenarios {
   with_tool(() => {
     write_file("mine", "half1 at 0,0")
