@@ -1,7 +1,7 @@
 // Reads a booklet, which has one set of pieces and the pictures to build from them.
 import ./lines { Mistake, Word }
 import ./puzzle { Picture, Piece, Puzzle }
-import ./shape { Shape }
+import ./shape { Shape, Sketch }
 
 pub data Booklet { pieces: List<Piece>, allows_flips: Bool, pictures: List<Picture> }
 
@@ -112,10 +112,10 @@ fn Entry.named_shape(self, edit taken: Set<Text>) -> (List<Text>, Shape) {
     }
   }
 
-  (names, built)
+  (names, built.finish())
 }
 
-fn outline(keyword: Word, corners: [Word]) -> Shape {
+fn outline(keyword: Word, corners: [Word]) -> Sketch {
   points = corners.map(word => word.point())
-  Shape.new(points) catch e { fail keyword.mistake(e.message()) }
+  Sketch.new(points) catch e { fail keyword.mistake(e.message()) }
 }

@@ -44,8 +44,10 @@ pub fn Edge.is_level(self) -> Bool { @from.y == @to.y }
 // Returns the edges of the same loops, going the other way around.
 pub fn reversed(edges: [Edge]) -> List<Edge> { edges.map(edge => edge.reversed()) }
 
-// Returns how far an edge that isn't level moves to the right for each step down: -1, 0 or 1.
-pub fn Edge.slant(self) -> Int {
+// How far a line that isn't level moves to the right for each step down.
+pub type Slant = Int where -1 <= it <= 1
+
+pub fn Edge.slant(self) -> Slant {
   if @from.x == @to.x { 0 } else if (@from.x < @to.x) == (@from.y < @to.y) { 1 } else { -1 }
 }
 

@@ -1,9 +1,12 @@
 // Parts of the plane, held as trapezoids, so that a large one costs no more than a small one.
-import ./grid { Edge, Frame, Point }
+import ./grid { Edge, Frame, Point, Slant }
 
 // A place on a grid that's four times as fine as the puzzle's. Diagonals cross in the middle of a
 // square and cut it into four triangles, and each of those has a spot inside it.
 pub data Spot { x: Int, y: Int }
+
+// A spot for claims, whose coordinates have no limit. However it's moved, it's still one.
+pub spec data AnySpot { x: Int, y: Int }
 
 pub const spots_per_unit = 4
 
@@ -56,7 +59,9 @@ fn decimal(parts: i128, parts_per_unit: Int) -> Text {
 }
 
 // An endless line that isn't level, measured in spots.
-pub data Line { x_at_zero: Int, slant: Int }
+pub data Line { x_at_zero: Int, slant: Slant }
+
+pub Line is Ordered
 
 pub fn Line.along(edge: Edge) -> Line {
   start = Spot.at(edge.from)
@@ -67,6 +72,16 @@ pub fn Line.x_at(self, y: Int) -> Int { @x_at_zero + @slant * y }
 
 // Its top and bottom are level, and either may have no width. It's measured in spots.
 pub data Trapezoid { top: Int, bottom: Int, left: Line, right: Line }
+
+pub fn Trapezoid.of(frame: Frame) -> Trapezoid {
+  (low, high) = (Spot.at(frame.top_left), Spot.at(frame.bottom_right))
+  Trapezoid {
+    top: low.y,
+    bottom: high.y,
+    left: Line { x_at_zero: low.x, slant: 0 },
+    right: Line { x_at_zero: high.x, slant: 0 },
+  }
+}
 
 // The spots on its top and its left side belong to it, and those on the other two don't.
 pub fn Trapezoid.has(self, spot: Spot) -> Bool {

@@ -1,7 +1,8 @@
 // The shape of a piece or a silhouette: an outline, perhaps with holes and further parts.
+import ./exact_cover { covers, depth }
 import ./grid { Edge, Frame, Point, Pose }
-import ./overlay { overlay }
-import ./region { Region }
+import ./overlay { enclosed, overlay }
+import ./region { AnySpot, Region, Trapezoid }
 
 pub type ShapeError =
   | too_few_corners
@@ -22,15 +23,12 @@ pub fn ShapeError.message(self) -> Text {
   }
 }
 
-// The edges wind clockwise once around each spot in the region, and not at all around any other.
-pub type Shape {
-  pub readonly edges: List<Edge>,
-  pub readonly region: Region,
-  pub readonly frame: Frame,
-}
+// A shape that's still being read. It's only checked once it's finished, as it may have thousands
+// of holes.
+pub type Sketch { edges: List<Edge>, region: Region }
 
 // The corners may go around in either direction.
-pub fn Shape.new(corners: [Point]) -> Shape {
+pub fn Sketch.new(corners: [Point]) -> Sketch {
   if corners.size < 3 { fail ShapeError.too_few_corners }
   var edges = List<Edge>()
   for at, from in corners {
@@ -40,25 +38,46 @@ pub fn Shape.new(corners: [Point]) -> Shape {
   }
 
   is_counterclockwise = overlay([edges]).any(patch => patch.covers[0].depth < 0)
-  shape_within(if is_counterclockwise { grid.reversed(edges) } else { edges }, :crosses_itself)
+  sketch_within(if is_counterclockwise { grid.reversed(edges) } else { edges }, :crosses_itself)
 }
 
-pub fn Shape.with_hole(take self, hole: Shape) -> Shape {
-  shape_within(@edges + grid.reversed(hole.edges), :hole_sticks_out)
+pub fn Sketch.with_hole(take self, hole: Sketch) -> Sketch {
+  sketch_within(@edges + grid.reversed(hole.edges), :hole_sticks_out)
 }
 
-pub fn Shape.with_part(take self, other: Shape) -> Shape {
-  shape_within(@edges + other.edges, :part_overlaps)
+pub fn Sketch.with_part(take self, other: Sketch) -> Sketch {
+  sketch_within(@edges + other.edges, :part_overlaps)
 }
 
 // Fails with `otherwise` if the edges wind around some place twice, or the wrong way.
-fn shape_within(take edges: List<Edge>, otherwise: ShapeError) -> Shape {
+fn sketch_within(take edges: List<Edge>, otherwise: ShapeError) -> Sketch {
   patches = overlay([edges])
   if patches.is_empty() { fail ShapeError.no_area }
   if patches.any(patch => patch.covers[0].depth != 1) { fail otherwise }
 
-  inside = Region { trapezoids: patches.flat_map(patch => patch.region.trapezoids) }
-  Shape { edges, region: inside, frame: region.frame_around(inside.vertices()) }
+  Sketch {
+    edges,
+    region: Region { trapezoids: patches.flat_map(patch => patch.region.trapezoids) },
+  }
+}
+
+pub type Shape {
+  pub readonly edges: List<Edge>,
+  pub readonly region: Region,
+  pub readonly frame: Frame,
+}
+  // The edges wind clockwise once around each spot in the region, and not at all around any other.
+  claim every spot: AnySpot { depth(@edges, spot) == Int(covers(@region, spot)) }
+
+// The overlay isn't proved, so its answer goes through a check that is.
+pub fn Sketch.finish(take self) -> Shape {
+  frame = region.frame_around(@region.vertices())
+  rest = enclosed(frame.edges() + grid.reversed(@edges))
+  if not exact_cover.winds_once(@edges, @region, rest, Trapezoid.of(frame)) {
+    panic("a sketch winds once around its region")
+  }
+
+  Shape { edges: @edges, region: @region, frame }
 }
 
 // Parts that only meet at a point aren't joined, as wood couldn't be cut that way.

@@ -1,41 +1,42 @@
 import ./model { Scribble }
 
-fn shape(corners: Str) -> Shape {
-  Shape.new(corners.words().map(word => Point.parse(word) catch _ { panic("a bad corner") }))
+fn sketch(corners: Str) -> Sketch {
+  Sketch.new(corners.words().map(word => Point.parse(word) catch _ { panic("a bad corner") }))
 }
 
-fn area(of: Shape) -> Text { "{of.region.area()}" }
+fn area(of: Sketch) -> Text { "{of.finish().region.area()}" }
 
 test "an outline may go either way, and may end where it began" {
-  expect area(shape(each("0,0 3,0 0,3", "0,3 3,0 0,0", "0,0 3,0 0,3 0,0"))) == "4.5"
+  expect area(sketch(each("0,0 3,0 0,3", "0,3 3,0 0,0", "0,0 3,0 0,3 0,0"))) == "4.5"
 }
 
 test "a bad outline is refused" {
-  expect shape("0,0 1,0") fails :too_few_corners
-  expect shape("0,0 2,0 0,1") fails :off_the_grid(Point { x: 2, y: 0 }, Point { x: 0, y: 1 })
-  expect shape("0,0 1,0 2,0") fails :no_area
-  expect shape("0,0 1,1 1,0 0,1") fails :crosses_itself
-  expect shape("0,0 1,0 0,1 0,0 1,0 0,1") fails :crosses_itself
+  expect sketch("0,0 1,0") fails :too_few_corners
+  expect sketch("0,0 2,0 0,1") fails :off_the_grid(Point { x: 2, y: 0 }, Point { x: 0, y: 1 })
+  expect sketch("0,0 1,0 2,0") fails :no_area
+  expect sketch("0,0 1,1 1,0 0,1") fails :crosses_itself
+  expect sketch("0,0 1,0 0,1 0,0 1,0 0,1") fails :crosses_itself
 }
 
 test "holes have to be inside, and parts outside" {
-  ring = shape("0,0 5,0 5,5 0,5").with_hole(shape("1,1 4,1 4,4 1,4"))
-  expect area(ring) == "16" and ring.is_joined()
-  expect ring.with_hole(shape(each("4,4 6,4 4,6", "2,2 3,2 2,3"))) fails :hole_sticks_out
-  expect ring.with_part(shape("4,4 6,4 4,6")) fails :part_overlaps
+  ring = sketch("0,0 5,0 5,5 0,5").with_hole(sketch("1,1 4,1 4,4 1,4"))
+  expect area(ring) == "16" and ring.finish().is_joined()
+  expect ring.with_hole(sketch(each("4,4 6,4 4,6", "2,2 3,2 2,3"))) fails :hole_sticks_out
+  expect ring.with_part(sketch("4,4 6,4 4,6")) fails :part_overlaps
   expect ring.with_hole(ring) fails :no_area
 
-  with_island = ring.with_part(shape("2,2 3,2 2,3"))
-  expect area(with_island) == "16.5" and not with_island.is_joined()
-  expect ring.with_part(shape("5,0 6,0 5,1")).is_joined()
-  expect not ring.with_part(shape("5,5 6,5 5,6")).is_joined()
+  with_island = ring.with_part(sketch("2,2 3,2 2,3"))
+  expect area(with_island) == "16.5" and not with_island.finish().is_joined()
+  expect ring.with_part(sketch("5,0 6,0 5,1")).finish().is_joined()
+  expect not ring.with_part(sketch("5,5 6,5 5,6")).finish().is_joined()
 }
 
 test "a piece is placed by the top left corner of what's left of it" {
   // The hole cuts off the left side.
-  piece = shape("0,0 3,0 3,1 0,1").with_hole(shape("0,0 1,0 1,1 0,1"))
-  placed = shape_within(piece.placed(Pose { turn: :quarter }, Point { x: 7, y: -2 }), :no_area)
-  expect placed.frame
+  piece = sketch("0,0 3,0 3,1 0,1").with_hole(sketch("0,0 1,0 1,1 0,1"))
+  placed =
+    sketch_within(piece.finish().placed(Pose { turn: :quarter }, Point { x: 7, y: -2 }), :no_area)
+  expect placed.finish().frame
     == Frame { top_left: Point { x: 7, y: -2 }, bottom_right: Point { x: 8, y: 0 } }
 }
 
@@ -44,8 +45,8 @@ test "an accepted shape covers each triangle once or not at all, in every pose" 
   hole: Scribble,
   pose: Pose,
 ) {
-  whole = Shape.new(model.scribbled(outline)) catch _ { return }
-  cut = whole.with_hole(Shape.new(model.scribbled(hole))) catch _ { whole }
+  whole = Sketch.new(model.scribbled(outline)) catch _ { return }
+  cut = (whole.with_hole(Sketch.new(model.scribbled(hole))) catch _ { whole }).finish()
   spots = model.triangles(-1, 5)
   for spot in spots {
     expect model.winding(cut.edges, spot) == Int(cut.region.has(spot))
@@ -55,4 +56,20 @@ test "an accepted shape covers each triangle once or not at all, in every pose" 
   depths = spots.map(spot => model.winding(placed, spot))
   expect depths.all(depth => depth is 0 | 1)
   expect depths.sum() == spots.count(spot => cut.region.has(spot))
+}
+
+// Every sketch has to pass the proved check, or `finish` would panic.
+test "any holes and parts that are accepted make a shape" (first: Scribble, more: List<Scribble>) {
+  var built = Sketch.new(model.scribbled(first)) catch _ { sketch("0,0 4,0 4,4 0,4") }
+  for places in more {
+    other = Sketch.new(model.scribbled(places)) catch _ { continue }
+    built = built.with_hole(other) catch _ {
+      built.with_part(other) catch _ { built }
+    }
+  }
+
+  shape = built.finish()
+  for spot in model.triangles(-1, 5) {
+    expect model.winding(shape.edges, spot) == Int(shape.region.has(spot))
+  }
 }

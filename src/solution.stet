@@ -3,7 +3,7 @@
 import ./exact_cover { depth }
 import ./grid { Edge }
 import ./puzzle { Placement, Puzzle }
-import ./region { Spot }
+import ./region { AnySpot }
 
 // Each placement has its edges beside it.
 pub type Solution { pub readonly placements: List<Placement>, pub readonly edges: List<List<Edge>> }
@@ -27,7 +27,7 @@ pub fn Solution.of(puzzle: Puzzle, placements: [Placement]) -> Solution? {
 
   // There's no gap, no overlap and nothing outside: each spot is under as many pieces as it should.
   claim if result is some(solution) {
-    every spot: Spot {
+    every spot: AnySpot {
       solution.edges.sum(edges => depth(edges, spot)) == depth(puzzle.picture.shape.edges, spot)
     }
   }
