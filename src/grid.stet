@@ -3,6 +3,8 @@
 
 pub data Point { x: Int, y: Int }
 
+pub Point is Ordered
+
 pub Point is Shown {
   fn text(self) -> Text { "{@x},{@y}" }
 }

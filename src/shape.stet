@@ -1,6 +1,7 @@
 // The shape of a piece or a silhouette: an outline, perhaps with holes and further parts.
 import ./exact_cover { covers, depth }
 import ./grid { Edge, Frame, Point, Pose }
+import ./motion { is_closed, is_in_a_triangle, is_single, moved }
 import ./overlay { enclosed, overlay }
 import ./region { AnySpot, Region, Trapezoid }
 
@@ -68,6 +69,7 @@ pub type Shape {
 }
   // The edges wind clockwise once around each spot in the region, and not at all around any other.
   claim every spot: AnySpot { depth(@edges, spot) == Int(covers(@region, spot)) }
+  claim is_closed(@edges)
 
 // The overlay isn't proved, so its answer goes through a check that is.
 pub fn Sketch.finish(take self) -> Shape {
@@ -77,7 +79,14 @@ pub fn Sketch.finish(take self) -> Shape {
     panic("a sketch winds once around its region")
   }
 
+  if not form_loops(@edges) { panic("a sketch is made of whole outlines") }
   Shape { edges: @edges, region: @region, frame }
+}
+
+fn form_loops(edges: [Edge]) -> Bool {
+  claim if result { is_closed(edges) }
+
+  edges.map(edge => edge.from).sorted() == edges.map(edge => edge.to).sorted()
 }
 
 // Parts that only meet at a point aren't joined, as wood couldn't be cut that way.
@@ -91,6 +100,26 @@ pub fn Shape.placed(self, pose: Pose, at: Point) -> List<Edge> {
     result[index] == edge.moved(pose, at.minus(@frame.posed(pose).top_left))
   }
 
+  // It covers just the spots that its own are moved to, and none of them twice.
+  claim is_single(result)
+  claim every spot: AnySpot {
+    if is_in_a_triangle(spot) {
+      depth(result, moved(spot, pose, at.minus(@frame.posed(pose).top_left)))
+        == Int(covers(@region, spot))
+    }
+  }
+
   shift = at.minus(@frame.posed(pose).top_left)
-  @edges.map(edge => edge.moved(pose, shift))
+  edges = @edges.map(edge => edge.moved(pose, shift))
+  prove motion.outline_moves(@edges, edges, pose, shift)
+  proof motion.stays_single(@edges, edges, pose, shift)
+  prove every spot: AnySpot {
+    if is_in_a_triangle(spot) {
+      depth(edges, moved(spot, pose, shift)) == depth(@edges, spot)
+    }
+  } by {
+    motion.depth_moves(@edges, edges, pose, shift, spot)
+  }
+
+  edges
 }

@@ -73,3 +73,8 @@ test "any holes and parts that are accepted make a shape" (first: Scribble, more
     expect model.winding(shape.edges, spot) == Int(shape.region.has(spot))
   }
 }
+
+test "an outline with an edge missing isn't a loop" {
+  edges = model.loop_of("0,0 1,0 0,1")
+  expect form_loops(edges) and not form_loops(edges[1..])
+}

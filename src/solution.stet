@@ -1,7 +1,8 @@
 // What it takes to be a solution. Only this module can make one, so the rest of the program can't
 // show or count an arrangement that hasn't passed.
-import ./exact_cover { depth }
+import ./exact_cover { covers, depth }
 import ./grid { Edge }
+import ./motion { is_single }
 import ./puzzle { Placement, Puzzle }
 import ./region { AnySpot }
 
@@ -25,7 +26,15 @@ pub fn Solution.of(puzzle: Puzzle, placements: [Placement]) -> Solution? {
     every each in placements { not each.pose.is_flipped }
   }
 
-  // There's no gap, no overlap and nothing outside: each spot is under as many pieces as it should.
+  // There's no gap, no overlap and nothing outside: a spot in the silhouette is under one piece,
+  // and any other spot is under none.
+  claim if result is some(solution) {
+    every spot: AnySpot {
+      solution.edges.count(edges => depth(edges, spot) != 0)
+        == Int(covers(puzzle.picture.shape.region, spot))
+    }
+  }
+
   claim if result is some(solution) {
     every spot: AnySpot {
       solution.edges.sum(edges => depth(edges, spot)) == depth(puzzle.picture.shape.edges, spot)
@@ -38,5 +47,18 @@ pub fn Solution.of(puzzle: Puzzle, placements: [Placement]) -> Solution? {
 
   edges = placements.map(each => puzzle.edges_of(each))
   if not exact_cover.adds_up(edges, puzzle.picture.shape.edges) { return none }
+  prove every each in edges { is_single(each) }
+  prove every spot: AnySpot {
+    edges.count(each => depth(each, spot) != 0) == edges.sum(each => depth(each, spot))
+  } by {
+    depths_count_pieces(edges, spot)
+  }
+
   Solution { placements, edges }
+}
+
+proof fn depths_count_pieces(pieces: [List<Edge>], spot: AnySpot) {
+  require every edges in pieces { is_single(edges) }
+
+  claim pieces.count(edges => depth(edges, spot) != 0) == pieces.sum(edges => depth(edges, spot))
 }
