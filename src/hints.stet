@@ -22,6 +22,30 @@ pub type Advice =
   | no_solution(Outcome)
 
 pub fn advise(puzzle: Puzzle, placed: [Placement], max_steps: Int?) -> Advice {
+  claim if result is :solved { Solution.of(puzzle, placed) is not none }
+
+  // A hint never leads to a dead end: it's the next move of a solution.
+  claim if result is :place(_, next) {
+    search.first(puzzle, placed, max_steps).0 is some(whole)
+      and (placed + [next]).is_prefix_of(whole.placements)
+      and Solution.of(puzzle, whole.placements) is not none
+  }
+
+  // A stopped search never counts against a move.
+  claim if result is :dead_end(_) {
+    search.first(puzzle, placed, max_steps).1.verdict() == :impossible
+  }
+
+  claim if result is :dead_end(some(keep)) {
+    keep < placed.size
+      and search.first(puzzle, placed[..keep], max_steps).0 is not none
+      and search.first(puzzle, placed[..keep + 1], max_steps).1.verdict() == :impossible
+  }
+
+  claim if result is :no_solution(outcome) and outcome.verdict() != :undecided {
+    search.first(puzzle, placed[..0], max_steps).1.verdict() == :impossible
+  }
+
   found = faults.find(puzzle, placed)
   if found.is_empty() { return :solved }
   if not found.all(fault => fault.is_only_unfinished()) {

@@ -82,6 +82,12 @@ pub fn run<E>(
 
 // Returns the first solution that builds on `placed`, if the search finds one.
 pub fn first(puzzle: Puzzle, placed: [Placement], max_steps: Int?) -> (Solution?, Outcome) {
+  claim (result.0 is not none) == (result.1.found > 0)
+  claim if result.0 is some(solution) {
+    placed.is_prefix_of(solution.placements)
+      and Solution.of(puzzle, solution.placements) is not none
+  }
+
   var found: Solution? = none
   outcome = run(puzzle, placed, Limits { solutions: 1, steps: max_steps }, each => { found = each })
   (found, outcome)
