@@ -7,6 +7,7 @@ import ./puzzle { Placement, Puzzle }
 import ./region { Spot }
 import ./scene { Scene }
 import ./search { Limits, Outcome, Verdict }
+import ./solution { Solution }
 import ./text_drawing
 import ./wording
 
@@ -18,6 +19,8 @@ pub table Answer | exit_code: u8 {
 
 // A search that was stopped hasn't answered the whole question, even if it found something.
 fn answer_for(outcome: Outcome) -> Answer {
+  claim (result == :no) == (outcome.ending == :finished and outcome.found <= 0)
+
   if outcome.ending == :out_of_steps { return :undecided }
   if outcome.verdict() == :impossible { :no } else { :yes }
 }
@@ -64,8 +67,26 @@ pub fn show(book: Booklet, edit sheet: Sheet) -> Answer {
 }
 
 pub fn verify(book: Booklet, max_steps: Int?, edit sheet: Sheet) -> Answer {
+  // Each picture is searched in turn, from an empty board.
+  claim search.first.calls.size == book.pictures.size
+  claim before search.first(puzzle, placed, _) {
+    placed.is_empty()
+      and book.pictures.get(search.first.calls.size) == puzzle.picture
+      and puzzle.pieces == book.pieces
+  }
+
+  claim (result == :yes) == every search.first returned searched { searched.0 is not none }
+  claim (result == :no)
+    == any search.first returned (_, outcome) { outcome.verdict() == :impossible }
+
   var verdicts = List<Verdict>()
-  for picture in book.pictures {
+  for at, picture in book.pictures {
+    invariant search.first.calls.size == at
+    invariant verdicts.has(:impossible)
+      == any search.first returned (_, outcome) { outcome.verdict() == :impossible }
+    invariant (not verdicts.has(:impossible) and not verdicts.has(:undecided))
+      == every search.first returned searched { searched.0 is not none }
+
     puzzle = book.puzzle(picture)
     (found, outcome) = search.first(puzzle, [], max_steps)
     say(wording.verdict(puzzle, outcome))
@@ -107,6 +128,8 @@ pub fn solve(puzzle: Puzzle, limits: Limits, is_plain: Bool, edit sheet: Sheet) 
 }
 
 pub fn check(puzzle: Puzzle, placements: [Placement], edit sheet: Sheet) -> Answer {
+  claim (result == :yes) == (Solution.of(puzzle, placements) is not none)
+
   found = faults.find(puzzle, placements)
   explain(puzzle, placements, found, edit sheet)
   name = puzzle.picture.name

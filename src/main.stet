@@ -5,6 +5,7 @@ import system
 import ./arrangement
 import ./booklet { Booklet }
 import ./commands { Answer, HintLevel, Sheet }
+import ./faults
 import ./lines { Mistake }
 import ./puzzle { Placement, Puzzle }
 import ./search { Limits }
@@ -79,7 +80,17 @@ fn read_arrangement(file: cli.FileOrDash, puzzle: Puzzle) -> List<Placement> {
   arrangement.parse(puzzle, text) catch mistake { fail refusal(file.text(), mistake) }
 }
 
+spec fn obeys(flips: Flips?, allows_flips: Bool) -> Bool {
+  flips is none or allows_flips == (flips == :yes)
+}
+
 fn dispatch(options: Options, edit sheet: Sheet) -> Answer {
+  claim before search.run(puzzle, _, limits, _) {
+    obeys(options.flips, puzzle.allows_flips) and limits.steps == options.max_steps
+  }
+
+  claim before faults.find(puzzle, _) { obeys(options.flips, puzzle.allows_flips) }
+
   (flips, max_steps) = (options.flips, options.max_steps)
   match options.command {
     :show(file) => commands.show(read_booklet(file, flips), edit sheet)

@@ -34,6 +34,12 @@ pub fn run<E>(
   limits: Limits,
   on_solution: fn(Solution) fails E,
 ) -> Outcome {
+  // Only what passes the check is counted.
+  claim if succeeds {
+    result.found == Solution.of.calls.size
+      and every Solution.of returned checked { checked is not none }
+  }
+
   if puzzle.area_of_pieces() != puzzle.picture.shape.region.area() {
     return Outcome { found: 0, steps: 0, ending: :finished }
   }
