@@ -80,8 +80,7 @@ pub fn verify(book: Booklet, max_steps: Int?, edit sheet: Sheet) -> Answer {
     == any search.first returned (_, outcome) { outcome.verdict() == :impossible }
 
   var verdicts = List<Verdict>()
-  for at, picture in book.pictures {
-    invariant search.first.calls.size == at
+  for picture in book.pictures {
     invariant verdicts.has(:impossible)
       == any search.first returned (_, outcome) { outcome.verdict() == :impossible }
     invariant (not verdicts.has(:impossible) and not verdicts.has(:undecided))

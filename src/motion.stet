@@ -75,12 +75,7 @@ proof fn crossing_moves(before: Edge, after: Edge, pose: Pose, shift: Point, spo
   require edge_moves(before, after, pose, shift), is_in_a_triangle(spot)
 
   claim crossing_by_slant(after, moved(spot, pose, shift))
-      == crossing_by_slant(before, spot)
-        + gain(before.to, spot, pose)
-        - gain(before.from, spot, pose) by {
-    cases pose.turn
-    cases pose.is_flipped
-  }
+    == crossing_by_slant(before, spot) + gain(before.to, spot, pose) - gain(before.from, spot, pose)
 }
 
 spec fn gains(points: [Point], spot: AnySpot, pose: Pose) -> Int {
@@ -101,6 +96,8 @@ proof fn path_moves(before: [Edge], after: [Edge], pose: Pose, shift: Point, spo
     path_moves(before[..last], after[..last], pose, shift, spot)
     crossing_moves(before[last], after[last], pose, shift, spot)
     crossings_agree(before[last], spot)
+
+    // The moved edge is counted by its slant too.
     crossings_agree(after[last], moved(spot, pose, shift))
   }
 }
@@ -111,6 +108,8 @@ pub proof fn depth_moves(before: [Edge], after: [Edge], pose: Pose, shift: Point
   claim depth(after, moved(spot, pose, shift)) == depth(before, spot)
 
   path_moves(before, after, pose, shift, spot)
+
+  // The starts and the ends are the same points, so their gains cancel out.
   permutation_sum(
     before.map(edge => edge.from),
     before.map(edge => edge.to),

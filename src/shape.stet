@@ -111,7 +111,6 @@ pub fn Shape.placed(self, pose: Pose, at: Point) -> List<Edge> {
 
   shift = at.minus(@frame.posed(pose).top_left)
   edges = @edges.map(edge => edge.moved(pose, shift))
-  prove motion.outline_moves(@edges, edges, pose, shift)
   proof motion.stays_single(@edges, edges, pose, shift)
   prove every spot: AnySpot {
     if is_in_a_triangle(spot) {

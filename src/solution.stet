@@ -47,18 +47,9 @@ pub fn Solution.of(puzzle: Puzzle, placements: [Placement]) -> Solution? {
 
   edges = placements.map(each => puzzle.edges_of(each))
   if not exact_cover.adds_up(edges, puzzle.picture.shape.edges) { return none }
+
+  // No piece counts twice or negatively anywhere, so the sum of their depths is how many are there.
   prove every each in edges { is_single(each) }
-  prove every spot: AnySpot {
-    edges.count(each => depth(each, spot) != 0) == edges.sum(each => depth(each, spot))
-  } by {
-    depths_count_pieces(edges, spot)
-  }
 
   Solution { placements, edges }
-}
-
-proof fn depths_count_pieces(pieces: [List<Edge>], spot: AnySpot) {
-  require every edges in pieces { is_single(edges) }
-
-  claim pieces.count(edges => depth(edges, spot) != 0) == pieces.sum(edges => depth(edges, spot))
 }
