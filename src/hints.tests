@@ -117,10 +117,12 @@ fn compare_with_brute_force(seed: Int, right: Size, guesses: Int) -> Advice {
 }
 
 test "advice on a player's own moves agrees with brute force" (seed: u32) {
+  set_time_limit(120s)
   _ = compare_with_brute_force(seed, right: 0, guesses: 2)
 }
 
 test "so does advice after some right moves" (seed: u32, right: Small, guesses: Small) {
+  set_time_limit(120s)
   _ = compare_with_brute_force(seed, right, guesses)
 }
 

@@ -90,6 +90,43 @@ test "the search finds just what brute force does, and each solution once" (seed
   _ = compare_with_brute_force(seed)
 }
 
+// Returns each solution that the search finds, in order.
+fn solutions(puzzle: Puzzle, placed: [Placement], limits: Limits) -> (List<Solution>, Outcome) {
+  var found = List<Solution>()
+  outcome = run(puzzle, placed, limits, solution => found.push(solution))
+  (found, outcome)
+}
+
+test "a limit only cuts the solutions short, and the search then says so" (seed: u32, limit: u8) {
+  puzzle = puzzle_of(brute_force.sample(seed).booklet)
+  (all, whole) = solutions(puzzle, [], Limits {})
+
+  steps = Int(limit) % (whole.steps + 1)
+  (early, stopped) = solutions(puzzle, [], Limits { steps })
+  expect early == all[..stopped.found] and stopped.steps == steps
+  expect stopped.ending == if steps == whole.steps { :finished } else { :out_of_steps }
+
+  wanted = Int(limit) % (all.size + 1) + 1
+  (enough, satisfied) = solutions(puzzle, [], Limits { solutions: wanted })
+  expect enough == all.first_items(wanted)
+  if wanted < all.size { expect satisfied.ending == :found_enough }
+}
+
+test "a search from pieces that are down finds each solution that has them" (seed: u32, down: u8) {
+  sample = brute_force.sample(seed)
+  puzzle = puzzle_of(sample.booklet)
+  whole = first(puzzle, [], none).0 else return
+  placed = whole.placements.last_items(Int(down) % puzzle.pieces.size + 1)
+  covered = placed.map(each => brute_force.placed(sample.pieces[each.piece], each))
+
+  found = solutions(puzzle, placed, Limits {}).0.map(solution => {
+    solution.placements.map(each => brute_force.placed(sample.pieces[each.piece], each)).sorted()
+  })
+
+  all = brute_force.partitions(sample.pieces, sample.silhouette, sample.allows_flips).keys()
+  expect found.sorted() == all.filter(each => covered.all(cells => each.has(cells))).sorted()
+}
+
 test "the random puzzles include impossible ones, and ones with one solution or many" {
   counts = List.filled_by(60, seed => compare_with_brute_force(seed))
   expect counts.count(found => found == 0) >= 5

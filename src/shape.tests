@@ -10,6 +10,12 @@ test "an outline may go either way, and may end where it began" {
   expect area(sketch(each("0,0 3,0 0,3", "0,3 3,0 0,0", "0,0 3,0 0,3 0,0"))) == "4.5"
 }
 
+test "an outline may touch itself, and a spur with no width is no part of it" {
+  expect area(sketch("0,0 2,0 1,1 2,2 0,2 1,1")) == "2"
+  spurred = sketch("0,0 2,0 2,2 0,2 0,1 5,1 0,1").finish()
+  expect spurred.region == sketch("0,0 2,0 2,2 0,2").region and spurred.frame.width() == 2
+}
+
 test "a bad outline is refused" {
   expect sketch("0,0 1,0") fails :too_few_corners
   expect sketch("0,0 2,0 0,1") fails :off_the_grid(Point { x: 2, y: 0 }, Point { x: 0, y: 1 })
