@@ -24,6 +24,10 @@ test "flips aren't allowed unless the booklet says so" {
   expect not parse(sample.replace("flips yes", each("", "flips no"))).allows_flips
 }
 
+test "a picture may have the same name as a piece" {
+  expect parse("piece a 0,0 1,0 0,1\npicture a 0,0 1,0 0,1").pictures.size == 1
+}
+
 fn mistake_in(text: Str) -> Text {
   _ = parse(text) catch e { return "{e.line else 0}: {e.message}" }
   "none"
@@ -41,6 +45,7 @@ test "each mistake names its line" {
     ("flips no\nhole 0,0 1,0 0,1", "2: a hole has to follow a piece or a picture"),
     ("piece 0,0 1,0 0,1", "1: a piece needs a name"),
     ("piece a a 0,0 1,0 0,1", "1: there's already a piece called a"),
+    ("picture a 0,0 1,0 0,1\npicture a 0,0 2,0 0,2", "2: there's already a picture called a"),
     (
       "piece a 0.0 1,0 1,1 0,1",
       "1: a name may only have letters, digits, - and _, but found \"0.0\"",

@@ -49,6 +49,13 @@ test "a gap can have a hole, and a hole isn't part of the silhouette" {
     == [gap, "Outside the silhouette, under dot: area 1, with corners 1,1 2,1 2,2 1,2"]
 }
 
+test "a gap lists each of its holes" {
+  booklet = "piece a b {rectangle(1, 1)}\npicture p {rectangle(5, 3)}"
+  holes = ["1,1 1,2 2,2 2,1", "3,1 3,2 4,2 4,1"].map(hole => ", less a hole with corners {hole}")
+  expect explained(booklet, "a at 1,1\nb at 3,1")
+    == ["Gap: area 13, with corners 0,0 5,0 5,3 0,3{holes.join("")}"]
+}
+
 type Slip = nudge(Int, model.Small, model.Small) | turn(Int, Pose) | drop(Int) | double(Int)
 type Slips = List<Slip> where it.size <= 3
 

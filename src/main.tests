@@ -167,6 +167,34 @@ test "show draws each piece and each silhouette" with scenarios {
     expect shown.exit_code == 0
     expect shown.stdout.contains("Piece half2, area 0.5\n  0   1\n0 +---+\n  |B/\n1 +\n")
     expect shown.stdout.contains("Picture square, area 1\n  0   1\n0 +---+\n  |. .|\n1 +---+\n")
+    expect run_command("show shapes").stdout.contains("Picture big, area 4\n")
+  })
+}
+
+test "a name has to be given in full" with scenarios {
+  with_tool(() => {
+    expect run_command("count one squ") == refuses("one has no picture called squ. It has square")
+    write_file("mine", "half at 0,0")
+    expect run_command("check one square mine")
+      == refuses("mine:1: the booklet has no piece called \"half\"")
+  })
+}
+
+test "no picture, fault or move is left out of a long list" with scenarios {
+  with_tool(() => {
+    pictures = List.filled_by(9, at => "picture p{at} {rectangle(9, 1)}\n")
+    write_file("book", copies(9, "dot", rectangle(1, 1)) + pictures.join(""))
+    verdicts = List.filled_by(9, at => "p{at}: can be built\n").join("")
+    expect run_command("verify book") == prints(0, "{verdicts}Built 9 of 9 pictures.")
+
+    moves = List.filled_by(9, at => "dot{at} at {at},0\n")
+    expect run_command("hint book p8 --level 3 --from -", input: moves[..8].join("")).stdout
+      .ends_with("Hint 3: dot8 at 8,0\n")
+
+    // Each piece is below its place, and they leave one long gap.
+    report = run_command("check book p8 -", input: moves.join("").replace(",0", ",1")).stdout
+    expect report.count("\nOutside the silhouette, under dot") == 9 and report.count("\nGap: ") == 1
+    expect report.ends_with("p8: not solved, with 10 faults\n")
   })
 }
 
@@ -385,7 +413,17 @@ test "the letters repeat after 62 pieces" with scenarios {
 test "a drawing never replaces an input" with scenarios {
   with_tool(() => {
     write_file("mine", "half1 at 0,0")
-    expect run_command("verify one --svg ./one") == refuses("--svg would overwrite one")
+    for command in [
+      "show one",
+      "verify one",
+      "solve one square",
+      "count one square",
+      "hint one square",
+      "check one square mine",
+    ] {
+      expect run_command("{command} --svg ./one") == refuses("--svg would overwrite one")
+    }
+
     expect run_command("{each("check one square", "hint one square --from")} mine --svg mine")
       == refuses("--svg would overwrite mine")
     expect read_file("one") == one and read_file("mine") == "half1 at 0,0"
