@@ -430,3 +430,12 @@ test "a drawing never replaces an input" with scenarios {
     expect run_command("verify one --svg missing/out.svg").exit_code == 2
   })
 }
+
+test "a drawing doesn't replace the arrangement that's on standard input" with scenarios {
+  with_tool(() => {
+    write_file("mine", "half1 at 0,0")
+    expect run_command("check one square - --svg mine", input: "half1 at 0,0")
+      == refuses("--svg would overwrite mine")
+    expect read_file("mine") == "half1 at 0,0"
+  })
+}
