@@ -1,5 +1,6 @@
 // These tests run the real main on a simulated machine.
 import server/scenarios { CommandResult, read_file, run_command, start_command, write_file }
+import ./grid { Point }
 import ./samples { copies, rectangle, tangram }
 
 const shapes = """
@@ -437,5 +438,25 @@ test "a drawing doesn't replace the arrangement that's on standard input" with s
     expect run_command("check one square - --svg mine", input: "half1 at 0,0")
       == refuses("--svg would overwrite mine")
     expect read_file("mine") == "half1 at 0,0"
+  })
+}
+
+test "no command changes an arrangement, however it gets it" (at: Point, has_comment: Bool)
+    with scenarios {
+  with_tool(() => {
+    comment = if has_comment { "# Mine\r\n" } else { "" }
+    mine = "{comment}half1 at {at.x % 1000},{at.y % 1000}\n"
+    write_file("mine", mine)
+    write_file("drawing", "<".repeat(mine.size))
+    for command in ["check one square", "hint one square --from"] {
+      for source in ["mine", "./mine", "-"] {
+        expect run_command("{command} {source} --svg ./mine", input: mine).exit_code == 2
+        expect read_file("mine") == mine
+      }
+    }
+
+    // Any other file is still replaced, even one of the same size.
+    expect run_command("check one square - --svg drawing", input: mine).exit_code == 1
+    expect read_file("drawing")?.starts_with("<svg") == true
   })
 }
