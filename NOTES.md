@@ -25,4 +25,4 @@
 - `verify` exits with 1 if any picture is impossible, even if others are undecided. `solve` and `count` exit with 3 if they were stopped, even if they had found some solutions.
 - Pieces are lettered in the booklet's order, and the letters repeat after 62.
 - A text drawing that's more than 30 squares wide or high is scaled down, and says so.
-- `--svg` replaces its file, but refuses one that the command line names as an input.
+- `--svg` replaces its file, but refuses one that the command line names as an input, or that has just the text that came on standard input.

@@ -74,10 +74,22 @@ fn read_puzzle(file: cli.File, name: Str, flips: Flips?) -> Puzzle {
   book.puzzle(picture)
 }
 
-fn read_arrangement(file: cli.FileOrDash, puzzle: Puzzle) -> List<Placement> {
+fn read_arrangement(file: cli.FileOrDash, puzzle: Puzzle, svg: cli.File?) -> List<Placement> {
   text = io.reader_or_stdin(file.path()).read_all().into_text()
     else fail Refusal { message: "{file.text()}: it isn't UTF-8 text" }
+
+  // Standard input has no name to compare, so the file that it came from is known by its text.
+  if file.path() is none and svg is some(drawing) and holds(drawing.path(), text) {
+    fail Refusal { message: "--svg would overwrite {drawing.text()}" }
+  }
+
   arrangement.parse(puzzle, text) catch mistake { fail refusal(file.text(), mistake) }
+}
+
+// An empty file holds nothing, and a pipe or a terminal isn't read.
+fn holds(path: Path, text: Str) -> Bool {
+  stat = io.stat(path) else return false
+  stat.kind == :file and stat.size > 0 and stat.size == text.size and io.read(path) == text.bytes
 }
 
 spec fn obeys(flips: Flips?, allows_flips: Bool) -> Bool {
@@ -105,7 +117,7 @@ fn dispatch(options: Options, edit sheet: Sheet) -> Answer {
     :hint(file, picture, hint) => {
       chosen = read_puzzle(file, picture, flips)
       placed: List<Placement> = if hint.placed is some(so_far) {
-        read_arrangement(so_far, chosen)
+        read_arrangement(so_far, chosen, options.svg)
       } else {
         []
       }
@@ -114,7 +126,7 @@ fn dispatch(options: Options, edit sheet: Sheet) -> Answer {
     }
     :check(file, picture, submitted) => {
       chosen = read_puzzle(file, picture, flips)
-      commands.check(chosen, read_arrangement(submitted, chosen), edit sheet)
+      commands.check(chosen, read_arrangement(submitted, chosen, options.svg), edit sheet)
     }
   }
 }
