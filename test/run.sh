@@ -31,3 +31,18 @@ expect_text out 'courtyard: 520 solutions'
 
 expect_exit 2 "$PROGRAM" verify missing
 expect_text err 'no such file or folder'
+
+# Output that's lost isn't an answer, and no search goes on after it.
+to_full_disk() { timeout 20 "$PROGRAM" "$@" > /dev/full; }
+cp "$examples/tangram.txt" "$examples/pentominoes.txt" .
+for command in \
+  'verify tangram.txt' \
+  'show tangram.txt' \
+  'count tangram.txt fish --max-steps 0' \
+  'hint tangram.txt window' \
+  'check tangram.txt fish -' \
+  'solve pentominoes.txt 10x6 --all'
+do
+  expect_exit 2 to_full_disk $command < /dev/null
+  expect_text err 'standard output'
+done
