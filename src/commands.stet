@@ -1,4 +1,5 @@
 // What each command does, once its files have been read.
+import io
 import ./arrangement
 import ./booklet { Booklet }
 import ./faults { Fault }
@@ -25,11 +26,9 @@ fn answer_for(outcome: Outcome) -> Answer {
   if outcome.verdict() == :impossible { :no } else { :yes }
 }
 
-// The next search may take long, so nothing is left waiting in a buffer.
-fn say(text: Str) {
-  Console.print(text)
-  _ = Stdout.flush()
-}
+// The next search may take long, so nothing is left waiting in a buffer. It fails if the text can't
+// be written.
+fn say(text: Str) { io.write_stdout("{text}\n") }
 
 // The scenes for an SVG file, if one was asked for. Every command adds at least one.
 pub data Sheet { is_wanted: Bool, scenes: List<Scene> = [] }
@@ -68,16 +67,20 @@ pub fn show(book: Booklet, edit sheet: Sheet) -> Answer {
 
 pub fn verify(book: Booklet, max_steps: Int?, edit sheet: Sheet) -> Answer {
   // Each picture is searched in turn, from an empty board.
-  claim search.first.calls.size == book.pictures.size
+  claim if succeeds { search.first.calls.size == book.pictures.size }
   claim before search.first(puzzle, placed, _) {
     placed.is_empty()
       and book.pictures.get(search.first.calls.size) == puzzle.picture
       and puzzle.pieces == book.pieces
   }
 
-  claim (result == :yes) == every search.first returned searched { searched.0 is not none }
-  claim (result == :no)
-    == any search.first returned (_, outcome) { outcome.verdict() == :impossible }
+  claim if succeeds {
+    (result == :yes) == every search.first returned searched { searched.0 is not none }
+  }
+
+  claim if succeeds {
+    (result == :no) == any search.first returned (_, outcome) { outcome.verdict() == :impossible }
+  }
 
   var verdicts = List<Verdict>()
   for picture in book.pictures {
@@ -127,7 +130,9 @@ pub fn solve(puzzle: Puzzle, limits: Limits, is_plain: Bool, edit sheet: Sheet) 
 }
 
 pub fn check(puzzle: Puzzle, placements: [Placement], edit sheet: Sheet) -> Answer {
-  claim (result == :yes) == (Solution.of(puzzle, placements) is not none)
+  claim if succeeds {
+    (result == :yes) == (Solution.of(puzzle, placements) is not none)
+  }
 
   found = faults.find(puzzle, placements)
   explain(puzzle, placements, found, edit sheet)

@@ -162,6 +162,7 @@ fn main() -> u8 {
   answer = run(options) catch failure {
     message = match failure {
       Refusal(refused) => refused.message
+      io.Error(e) if e.reason == :closed => return 141  // As after `| head`, there's no message.
       io.Error(e) => "{e.unquoted()}"
     }
 
