@@ -74,3 +74,8 @@ test "a damaged booklet doesn't crash or hang the reader" (position: u16, new_by
     () => mistake_in(input.utf8_lossy()),
   )
 }
+
+test "a space that was pasted from a document doesn't join two names into one" {
+  expect mistake_in("piece a\u{a0}b 0,0 1,0 0,1\npicture p 0,0 1,0 1,1 0,1")
+    == "1: a name may only have letters, digits, - and _, but found \"a\u{a0}b\", which has U+00A0"
+}
