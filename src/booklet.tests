@@ -1,4 +1,5 @@
 import tasks
+import unicode
 
 const sample = """
   # A comment
@@ -78,4 +79,27 @@ test "a damaged booklet doesn't crash or hang the reader" (position: u16, new_by
 test "a space that was pasted from a document doesn't join two names into one" {
   expect mistake_in("piece a\u{a0}b 0,0 1,0 0,1\npicture p 0,0 1,0 1,1 0,1")
     == "1: a name may only have letters, digits, - and _, but found \"a\u{a0}b\", which has U+00A0"
+}
+
+fn accepts_name(name: Str) -> Bool {
+  mistake_in("piece {name} 0,0 1,0 0,1\npicture p 0,0 1,0 0,1") == "none"
+}
+
+test "a name can be in any script" {
+  expect accepts_name(each("Häuser", "Ha\u{308}user", "кот_2", "七巧板", "हिन्दी", "ذيل-٣"))
+}
+
+test "no space, hidden character, punctuation or symbol beyond ASCII is part of a name" {
+  for kind in ["Z", "C", "P", "S"] {
+    ranges = unicode.category_ranges(kind) else panic("it's a category")
+    for code in ranges {  // These are the first and the last of each range.
+      char = Char.of(u32(code)) else continue
+      if code > 127 and unicode.category(char).label.starts_with(kind) {
+        expect not accepts_name("a{char}b")
+      }
+    }
+  }
+
+  // These count as a letter and a mark, but can't be seen.
+  expect not accepts_name(each("a\u{3164}b", "a\u{fe0f}b"))
 }
