@@ -1,5 +1,6 @@
 // What booklets and arrangements have in common: lines of words, with comments after #.
 import printf
+import unicode
 import ./grid { Point }
 
 pub data Word { text: Str, line: Int }
@@ -35,14 +36,16 @@ pub fn Word.point(self) -> Point {
 }
 
 pub fn Word.name(self) -> Text {
-  if not @text.chars.all(char => is_for_names(char)) {
-    fail @mistake("a name may only have letters, digits, - and _, but found {@quoted()}")
-  }
+  stray = @text.chars.first_where(char => not is_for_names(char)) else return @text
 
-  @text
+  // It may look just like a space, or like nothing.
+  code = if Int(stray) > 127 { ", which has U+{Int(stray).hex(4).upper_ascii()}" } else { "" }
+  fail @mistake("a name may only have letters, digits, - and _, but found {@quoted()}{code}")
 }
 
+// Marks, such as accents, count as part of a letter.
 fn is_for_names(char: Char) -> Bool {
-  char is 'a'..='z' | 'A'..='Z' | '0'..='9' | '-' | '_'
-    or (Int(char) > 127 and not char.is_unsafe_to_print())
+  is_mark = unicode.category(char) is :nonspacing_mark | :spacing_mark
+  (unicode.is_letter(char) or is_mark or unicode.is_digit(char) or char is '-' | '_')
+    and not unicode.is_default_ignorable(char)
 }
