@@ -103,3 +103,8 @@ test "no space, hidden character, punctuation or symbol beyond ASCII is part of 
   // These count as a letter and a mark, but can't be seen.
   expect not accepts_name(each("a\u{3164}b", "a\u{fe0f}b"))
 }
+
+test "a comment that ends with CR doesn't hide the next picture" {
+  booklet = parse("piece a 0,0 1,0 0,1\npicture p 0,0 1,0 0,1  # Easy\rpicture q 0,0 2,0 0,2\n")
+  expect booklet.pictures.map(picture => picture.name) == ["p", "q"]
+}
