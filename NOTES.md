@@ -18,6 +18,7 @@
 - Pieces are identical if a permitted move turns one into the other, whatever their names and however they're drawn. So mirror images are identical only if flips are allowed.
 - Without flips, `check` refuses any `flip`, even of a symmetrical piece.
 - An outline may touch itself, but not cross itself. A spur with no width is ignored, wherever it goes. A hole has to be inside the shape as it stands after the lines above, and a part outside it. Either may touch the edge.
+- A line, and any comment on it, ends at any of Unicode's line breaks, including a lone CR.
 - In an arrangement, an unknown piece is bad input. A missing or repeated one is a fault.
 - Each gap, overlap and stretch outside the silhouette is reported as one connected area with the same pieces on it. Its corners can be in the middle of a square.
 - At a dead end, a hint takes back the fewest pieces from the end of the arrangement's lines. If a search for that is stopped, it names none.

@@ -11,12 +11,17 @@ pub data Mistake { line: Int?, message: Text }
 // Returns the words of each line that has any.
 pub fn split(text: Str) -> List<List<Word>> {
   var lines = List<List<Word>>()
-  for index, line in text.trim_prefix("\u{feff}").lines() {
+  for index, line in text.lines().flat_map(line => unicode.split_where(line, is_line_break)) {
     words = line.cut('#').0.words().map(word => Word { text: word, line: index + 1 })
     if not words.is_empty() { lines.push(words) }
   }
 
   lines
+}
+
+// An editor may show any of these as the end of a line, so a comment has to stop there too.
+fn is_line_break(char: Char) -> Bool {
+  char is '\r' | '\u{b}' | '\u{c}' | '\u{85}' | '\u{2028}' | '\u{2029}'
 }
 
 pub fn Word.mistake(self, message: Str) -> Mistake { Mistake { line: @line, message } }
