@@ -41,6 +41,15 @@ test "a piece is reported once, however often it's repeated" {
     == ["Placed 3 times: a", "Overlap of a and a and a: area 0.5, with corners 0,0 1,0 0,1"]
 }
 
+test "an overlap is one fault, even if it runs over the edge of the silhouette" {
+  bars = "piece a b {rectangle(2, 1)}\npicture p {rectangle(1, 4)}"
+  expect explained(bars, "a at 0,0\nb at 0,0") == [
+    "Overlap of a and b: area 2, with corners 0,0 2,0 2,1 0,1",
+    "Outside the silhouette, under a and b: area 1, with corners 1,0 2,0 2,1 1,1",
+    "Gap: area 3, with corners 0,1 1,1 1,4 0,4",
+  ]
+}
+
 test "a gap can have a hole, and a hole isn't part of the silhouette" {
   dot = "piece dot {rectangle(1, 1)}\npicture p {rectangle(3, 3)}"
   gap = "Gap: area 8, with corners 0,0 3,0 3,3 0,3, less a hole with corners 1,1 1,2 2,2 2,1"
