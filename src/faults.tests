@@ -2,6 +2,7 @@ import ./arrangement
 import ./brute_force
 import ./grid { Point, Pose }
 import ./model
+import ./region { Spot }
 import ./samples { puzzle_of, rectangle }
 import ./search
 
@@ -79,6 +80,36 @@ fn make(slip: Slip, edit placements: List<Placement>) {
     :turn(at, pose) => placements[at.floor_mod(size)].pose = pose
     :drop(at) => _ = placements.remove(at.floor_mod(size))
     :double(at) => placements.push(placements[at.floor_mod(size)])
+  }
+}
+
+// Returns the kind and the pieces of each fault that has an area, and that area.
+fn on_board(faults: [Fault]) -> List<(Text, Region)> {
+  faults.filter_map(fault => match fault {
+    :gap(at) => some(("gap", at))
+    :overlap(pieces, at) => some(("overlap {pieces}", at))
+    :outside(pieces, at) => some(("outside {pieces}", at))
+    else => none
+  })
+}
+
+type Throws = List<(model.Small, Pose, model.Small, model.Small)> where it.size <= 5
+
+test "faults of the same kind and pieces never share an edge" (throws: Throws) {
+  ring = "{rectangle(5, 5)}\nhole 2,1 3,2 2,3 1,2"
+  puzzle = puzzle_of("piece a b 0,0 3,0 0,3\npiece c {rectangle(3, 2)}\npicture p {ring}")
+  placements =
+    throws.map(((piece, pose, x, y)) => Placement { piece: piece % 3, pose, at: Point { x, y } })
+
+  var owners = Map<(Text, Spot), Int>()
+  for number, (kind, at) in on_board(find(puzzle, placements)) {
+    for spot in model.triangles(0, 7).filter(spot => at.has(spot)) { owners[(kind, spot)] = number }
+  }
+
+  for (kind, spot), number in owners {
+    for neighbor in model.neighbors(spot) {
+      if owners.get((kind, neighbor)) is some(other) { expect other == number }
+    }
   }
 }
 

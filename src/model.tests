@@ -17,6 +17,18 @@ pub fn triangles(low: Int, high: Int) -> List<Spot> {
   spots
 }
 
+// Returns the spots in the three triangles that share an edge with this one.
+pub fn neighbors(spot: Spot) -> List<Spot> {
+  steps = match (spot.x.floor_mod(4), spot.y.floor_mod(4)) {
+    (2, 1) => [(0, -2), (-1, 1), (1, 1)]
+    (2, 3) => [(0, 2), (-1, -1), (1, -1)]
+    (1, 2) => [(-2, 0), (1, -1), (1, 1)]
+    else => [(2, 0), (-1, -1), (-1, 1)]
+  }
+
+  steps.map(((right, down)) => Spot { x: spot.x + right, y: spot.y + down })
+}
+
 // Counts how many times the edges wind clockwise around a spot, by looking straight up from it.
 pub fn winding(edges: [Edge], spot: Spot) -> Int {
   var total = 0
