@@ -1,6 +1,7 @@
 // Explains what keeps an arrangement from being a solution.
 import ./boundary
-import ./overlay { overlay }
+import ./grid { Edge }
+import ./overlay { Patch, overlay }
 import ./puzzle { Placement, Puzzle }
 import ./region { Region }
 import ./solution { Solution }
@@ -41,18 +42,43 @@ fn faults_of_use(puzzle: Puzzle, placements: [Placement]) -> List<Fault> {
 }
 
 fn faults_of_cover(puzzle: Puzzle, placements: [Placement]) -> List<Fault> {
-  // The silhouette is the last layer, after one for each placement.
-  var layers = placements.map(each => puzzle.edges_of(each)), faults = List<Fault>()
-  layers.push(puzzle.picture.shape.edges)
+  // Each piece has a layer, whose depth is how many times the piece lies there.
+  var layers = List.filled(puzzle.pieces.size, List<Edge>()), found = List<(Place, Fault)>()
+  for each in placements { layers[each.piece].append(puzzle.edges_of(each)) }
+
+  // The silhouette is left out at first, since its edge would cut an overlap in two.
   for patch in overlay(layers) {
-    is_inside = patch.covers.any(cover => cover.layer == placements.size)
-    pieces = patch.covers.filter_map(cover => placements.get(cover.layer)?.piece).sorted()
-    if pieces.is_empty() { faults.push(:gap(patch.region)) }
-    if pieces.size > 1 { faults.push(:overlap(pieces, patch.region)) }
-    if not is_inside { faults.push(:outside(pieces, patch.region)) }
+    pieces = pieces_on(puzzle, patch)
+    if pieces.size > 1 {
+      found.push((place_of(patch), :overlap(pieces, patch.region)))
+    }
   }
 
-  faults
+  layers.push(puzzle.picture.shape.edges)
+  for patch in overlay(layers) {
+    pieces = pieces_on(puzzle, patch)
+    is_inside = patch.covers.any(cover => cover.layer == puzzle.pieces.size)
+    if pieces.is_empty() { found.push((place_of(patch), :gap(patch.region))) }
+    if not is_inside {
+      found.push((place_of(patch), :outside(pieces, patch.region)))
+    }
+  }
+
+  found.sorted_by(each => each.0).map(each => each.1)
+}
+
+fn pieces_on(puzzle: Puzzle, patch: Patch) -> List<Size> {
+  patch.covers
+    .filter(cover => cover.layer < puzzle.pieces.size)
+    .flat_map(cover => List.filled(cover.depth, cover.layer))
+}
+
+// Sorts patches in reading order, and from left to right if they start at the same spot.
+type Place = (Int, Int, Int)
+
+fn place_of(patch: Patch) -> Place {
+  first = patch.region.trapezoids[0]
+  (first.top, first.left.x_at(first.top), first.left.slant)
 }
 
 // These are the faults of any arrangement that's still being built.
