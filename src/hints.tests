@@ -34,6 +34,13 @@ test "a dead end can come after many right moves" {
   expect advise(puzzle, arrangement.parse(puzzle, moves), none) is :dead_end(some(3))
 }
 
+test "a piece that plugs a neck in the wrong place is soon found out" {
+  // The domino leaves 99 squares on one side, and 101 on the other.
+  dumbbell = "{rectangle(10, 10)}\npart 10,4 12,4 12,5 10,5\npart 12,0 22,0 22,10 12,10"
+  puzzle = puzzle_of("{copies(101, "d", rectangle(2, 1))}picture p {dumbbell}")
+  expect advise(puzzle, arrangement.parse(puzzle, "d0 at 9,4"), 10_000) is :dead_end(some(0))
+}
+
 test "a stopped search isn't taken as a reason to take back more" {
   // The small triangle can stay, but that takes more steps to find out than a fresh start does.
   moves = "small1 turn 180 at 2,3\nlarge1 at 0,1"
