@@ -57,6 +57,15 @@ test "a dead end isn't searched again for each way of reaching it" {
   expect count(dominoes(6, 6)) == 6728
 }
 
+test "a part whose area no pieces add up to is soon given up" {
+  // The pieces all have an even area, and each part has an odd one.
+  (right, bottom) = (each(3, 7, 9, 15), each(3, 7, 11))
+  pieces = copies(right * bottom - 4, "d", rectangle(2, 1)) + copies(2, "block", rectangle(2, 2))
+  mirrored = "-1,0 {-1 - right},0 {-1 - right},{bottom} -1,{bottom}"
+  booklet = "{pieces}picture p {rectangle(right, bottom)}\npart {mirrored}"
+  expect search(booklet, Limits { steps: 5000 }).verdict() == :impossible
+}
+
 test "a search stops when it has found enough" {
   outcome = search(dominoes(4, 4), Limits { solutions: 5 })
   expect outcome.found == 5 and outcome.ending == :found_enough
