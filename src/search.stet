@@ -2,6 +2,7 @@
 import ./board { Board, Undo }
 import ./dead_ends { DeadEnds }
 import ./puzzle { Placement, Puzzle }
+import ./rooms
 import ./solution { Solution }
 import ./stock { Move, Stock }
 
@@ -22,6 +23,9 @@ pub fn Outcome.verdict(self) -> Verdict {
 
   if @found > 0 { :buildable } else if @ending == :finished { :impossible } else { :undecided }
 }
+
+// A survey of the rooms costs far more than a step, so it's only made now and then.
+const steps_per_survey = 1000
 
 // A move that has been made, and the others for the same corner that are still to be tried.
 data Choice { move: Move, undo: Undo, untried: List<Move>, found_before: Int }
@@ -48,7 +52,7 @@ pub fn run<E>(
   stock = Stock.new(puzzle, spare)
   var board = Board.new(puzzle.picture.shape, placed.flat_map(each => puzzle.edges_of(each)))
   var left = stock.counts(), choices = List<Choice>(), found = 0, steps = 0
-  var dead_ends = DeadEnds.new()
+  var dead_ends = DeadEnds.new(), next_survey = steps_per_survey
   loop {
     var untried = List<Move>()
     if choices.size == spare.size {
@@ -68,6 +72,16 @@ pub fn run<E>(
       left[stock.stamps[last.move.stamp].kind] += 1
       board.lift(take last.undo)
       untried = take last.untried
+
+      // After a misfit, the position before it is surveyed too, and so on back to its cause.
+      if steps >= next_survey and not untried.is_empty() {
+        down = copy placed + stock.placements(choices.map(choice => choice.move))
+        if rooms.has_misfit(puzzle, down) {
+          untried.clear()
+        } else {
+          next_survey = steps + steps_per_survey
+        }
+      }
     }
 
     if found == limits.solutions { return Outcome { found, steps, ending: :found_enough } }

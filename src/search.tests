@@ -66,6 +66,13 @@ test "a part whose area no pieces add up to is soon given up" {
   expect search(booklet, Limits { steps: 5000 }).verdict() == :impossible
 }
 
+test "giving up on misfits loses no solution" {
+  // Each half has 36 solutions, and a domino that's half in the neck leaves both with an odd area.
+  dumbbell = "{rectangle(4, 4)}\npart 4,1 6,1 6,2 4,2\npart 6,0 10,0 10,4 6,4"
+  outcome = search("{copies(17, "d", rectangle(2, 1))}picture p {dumbbell}")
+  expect outcome.found == 36 * 36 and outcome.steps > 3 * steps_per_survey
+}
+
 test "a search stops when it has found enough" {
   outcome = search(dominoes(4, 4), Limits { solutions: 5 })
   expect outcome.found == 5 and outcome.ending == :found_enough
