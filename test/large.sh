@@ -40,3 +40,13 @@ code=0
 echo "a turn 180 at $far,$far" | "$PROGRAM" check huge p - --svg drawing.svg > report || code=$?
 test "$code" = 1
 grep -q '^Outside the silhouette, under a: area 20000000000000000,' report
+
+# More dead ends than fit in memory. The bar is too long, wherever the rest go.
+{
+  echo "piece $(seq -s ' ' 98) 0,0 1,0 0,1"
+  echo 'piece s1 s2 0,0 1,0 1,1 0,1'
+  echo 'piece t1 t2 t3 t4 0,0 2,0 1,1'
+  echo 'piece bar 0,0 9,0 9,1 0,1'
+  echo 'picture p 0,0 8,0 8,8 0,8'
+} > crowded
+"$PROGRAM" verify crowded --max-steps 3000000 | grep '^p: impossible.* search finished'
