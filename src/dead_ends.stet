@@ -16,16 +16,23 @@ pub fn DeadEnds.has(self, corners: [Corner], left: [Int]) -> Bool {
   @positions.has(Position { corners, left })
 }
 
-pub fn DeadEnds.add(edit self, corners: [Corner], left: [Int]) {
+// `steps` is how many it took to search the position.
+pub fn DeadEnds.add(edit self, corners: [Corner], left: [Int], _steps: Int) {
   if @size >= @capacity { self = DeadEnds.new(@capacity) }
   @positions.add(Position { corners, left })
   @size += corners.size + left.size
 }
 
-test "a full memory starts again" {
-  var dead_ends = DeadEnds.new(2)
-  for count in 1..=2 { dead_ends.add([], [count]) }
-  expect dead_ends.has([], [1]) and dead_ends.has([], [2]) and not dead_ends.has([], [3])
-  dead_ends.add([], [3])
-  expect dead_ends.has([], [3]) and not dead_ends.has([], [1])
+test "a full memory makes room, but keeps what took longest to find" (costs: List<u8>, room: u8) {
+  capacity = Int(room) % 8 + 2
+  var dead_ends = DeadEnds.new(capacity)
+  for at, cost in costs {
+    dead_ends.add([], [at], cost)
+    expect dead_ends.has([], [at]) and not dead_ends.has([], [at + 1])
+    expect dead_ends.positions.size == dead_ends.size and dead_ends.size <= capacity
+  }
+
+  for at, cost in costs {
+    if costs.count(other => other >= cost) == 1 { expect dead_ends.has([], [at]) }
+  }
 }

@@ -28,7 +28,7 @@ pub fn Outcome.verdict(self) -> Verdict {
 const steps_per_survey = 1000
 
 // A move that has been made, and the others for the same corner that are still to be tried.
-data Choice { move: Move, undo: Undo, untried: List<Move>, found_before: Int }
+data Choice { move: Move, undo: Undo, untried: List<Move>, found_before: Int, steps_before: Int }
 
 // Passes each solution to `on_solution` once, with its pieces in the order that they were put down.
 // The search builds on `placed`, which has to be free of faults, apart from being incomplete.
@@ -67,7 +67,10 @@ pub fn run<E>(
     var had_moves = false
     while untried.is_empty() {
       last = choices.pop() else return Outcome { found, steps, ending: :finished }
-      if had_moves and found == last.found_before { dead_ends.add(board.corners, left) }
+      if had_moves and found == last.found_before {
+        dead_ends.add(board.corners, left, steps - last.steps_before)
+      }
+
       had_moves = true
       left[stock.stamps[last.move.stamp].kind] += 1
       board.lift(take last.undo)
@@ -94,6 +97,7 @@ pub fn run<E>(
       undo: board.place(stamp, move.shift),
       untried,
       found_before: found,
+      steps_before: steps,
     })
 
     steps += 1
