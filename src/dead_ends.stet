@@ -6,21 +6,29 @@ import ./boundary { Corner }
 // since a clash of hashes would lose solutions.
 data Position { corners: List<Corner>, left: List<Int> }
 
-pub type DeadEnds { capacity: Int, positions: Set<Position> = Set(), size: Int = 0 }
+// Each position has the number of steps that it took to search.
+pub type DeadEnds { capacity: Int, positions: Map<Position, Int> = Map(), size: Int = 0 }
 
-// Once it holds `capacity` corners and counts, it forgets them all. That can slow the search down,
-// but can't change its solutions. The default takes a few hundred megabytes.
+// Once it holds `capacity` corners and counts, it forgets the cheaper half. That can slow the
+// search down, but can't change its solutions. The default takes a few hundred megabytes.
 pub fn DeadEnds.new(capacity: Int = 8_000_000) -> DeadEnds { DeadEnds { capacity } }
 
 pub fn DeadEnds.has(self, corners: [Corner], left: [Int]) -> Bool {
   @positions.has(Position { corners, left })
 }
 
-// `steps` is how many it took to search the position.
-pub fn DeadEnds.add(edit self, corners: [Corner], left: [Int], _steps: Int) {
-  if @size >= @capacity { self = DeadEnds.new(@capacity) }
-  @positions.add(Position { corners, left })
+pub fn DeadEnds.add(edit self, corners: [Corner], left: [Int], steps: Int) {
+  if @size >= @capacity { @forget_cheaper_half() }
+  @positions[Position { corners, left }] = steps
   @size += corners.size + left.size
+}
+
+fn DeadEnds.forget_cheaper_half(edit self) {
+  costs = @positions.values().sorted()
+  median = costs[(costs.size - 1) / 2]
+  @positions.retain((_, steps) => steps > median)
+  @size = 0
+  for position, _ in @positions { @size += position.corners.size + position.left.size }
 }
 
 test "a full memory makes room, but keeps what took longest to find" (costs: List<u8>, room: u8) {
