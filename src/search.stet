@@ -38,7 +38,8 @@ pub fn run<E>(
   limits: Limits,
   on_solution: fn(Solution) fails E,
 ) -> Outcome {
-  // Only what passes the check is counted.
+  // Only what passes the check, for this puzzle, is counted.
+  claim before Solution.of(against, _) { against == puzzle }
   claim if succeeds {
     result.found == Solution.of.calls.size
       and every Solution.of returned checked { checked is not none }

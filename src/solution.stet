@@ -18,7 +18,9 @@ pub fn Solution.of(puzzle: Puzzle, placements: [Placement]) -> Solution? {
   claim if result is some(solution) {
     solution.placements == placements
       and solution.edges.size == placements.size
-      and every at, each in placements { solution.edges[at] == puzzle.edges_of(each) }
+      and every at, each in placements {
+        solution.edges[at] == puzzle.pieces[each.piece].shape.placed(each.pose, each.at)
+      }
   }
 
   claim if result is not none { uses_each_piece_once(puzzle, placements) }
