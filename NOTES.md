@@ -5,6 +5,8 @@
 - **Is a solution's mirror image, or a turn of it, a new solution?** SPEC.md only rules out swapping identical pieces, so it is. A symmetrical silhouette's count includes them.
 - **Does a difference in area count as a finished search?** We assume so. If the pieces and the silhouette differ in area, the search ends before its first step, and the answer gives both areas.
 - **How large can a coordinate be?** SPEC.md gives no limit. One beyond 100,000,000 either way is refused, so that the arithmetic stays exact. Nothing else has a limit.
+- **How many pieces does a booklet have?** We assume under twenty. With more, a search may not end in minutes, even for a picture that can be built. One such has two sets of pentominoes, and rectangles of 10 by 6 and 8 by 7 joined by a neck of 4 by 1. A neck has no corner, so it's filled late. Larger sets would need a search that starts there, or a default for `--max-steps`.
+- **Should `--svg` refuse to replace any file that isn't a drawing?** We assume not. So a slip such as `--svg other-booklet.txt` loses that file.
 
 ## Rules that must always hold
 1. Anything that's called a solution uses every piece once, and covers the silhouette exactly, with no overlaps.
