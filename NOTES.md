@@ -1,12 +1,7 @@
 # Notes
 
 ## Open questions
-- **Are flips allowed when a booklet doesn't say?** We assume not, since a picture that can be built without them can be built by every reader.
-- **Is a solution's mirror image, or a turn of it, a new solution?** SPEC.md only rules out swapping identical pieces, so it is. A symmetrical silhouette's count includes them.
-- **Does a difference in area count as a finished search?** We assume so. If the pieces and the silhouette differ in area, the search ends before its first step, and the answer gives both areas.
-- **How large can a coordinate be?** SPEC.md gives no limit. One beyond 100,000,000 either way is refused, so that the arithmetic stays exact. Nothing else has a limit.
-- **How many pieces does a booklet have?** We assume under twenty. With more, a search may not end in minutes, even for a picture that can be built. One such has two sets of pentominoes, and rectangles of 10 by 6 and 8 by 7 joined by a neck of 4 by 1. A neck has no corner, so it's filled late. Larger sets would need a search that starts there, or a default for `--max-steps`.
-- **Should `--svg` refuse to replace any file that isn't a drawing?** We assume not. So a slip such as `--svg other-booklet.txt` loses that file.
+None.
 
 ## Rules that must always hold
 1. Anything that's called a solution uses every piece once, and covers the silhouette exactly, with no overlaps.
@@ -15,8 +10,18 @@
 4. Every solution is counted once. Swapping identical pieces never makes a new one.
 5. A hint never leads to a dead end.
 6. Every gap and overlap in an arrangement is reported, and none is made up.
+7. Every solution is alike to exactly one of the distinct solutions of a finished search: none is lost, and no two are alike.
+8. An exact count, "unique", "impossible" and "needs a flip" each rest on a finished search.
 
 ## Other rules
+- Without `--distinct`, a solution's mirror image, or a turn of it, is a new solution.
+- Two solutions are alike if a turn or mirror image of the whole silhouette onto itself takes the pieces' outlines in one onto those in the other. Names don't matter, and nor does whether flips are allowed.
+- A search that has nothing left to try when it reaches `-n` has finished, so its count is exact.
+- `survey` settles its remark about flips by a second search, with the opposite rule on flips, which ends at its first solution. That solution is never counted or drawn. A picture that's undecided gets no such remark.
+- A picture repeats the earliest one that a permitted move makes into it. So a mirror image is a repeat only if flips are allowed.
+- A difference in area counts as a finished search. It ends before its first step, and every command but `survey` gives both areas.
+- A coordinate beyond 100,000,000 either way is refused, so that the arithmetic stays exact. Nothing else has a limit.
+- A booklet is taken to have under twenty pieces. More are accepted, but a search may then not end in minutes, even for a picture that can be built.
 - Pieces are identical if a permitted move turns one into the other, whatever their names and however they're drawn. So mirror images are identical only if flips are allowed.
 - Without flips, `check` refuses any `flip`, even of a symmetrical piece.
 - An outline may touch itself, but not cross itself. A spur with no width is ignored, wherever it goes. A hole has to be inside the shape as it stands after the lines above, and a part outside it. Either may touch the edge.
@@ -25,7 +30,7 @@
 - Each gap, overlap and stretch outside the silhouette is reported as one connected area with the same pieces on it. Its corners can be in the middle of a square.
 - At a dead end, a hint takes back the fewest pieces from the end of the arrangement's lines. If a search for that is stopped, it names none.
 - The same input always gives the same solutions and hints, in the same order.
-- `verify` exits with 1 if any picture is impossible, even if others are undecided. `solve` and `count` exit with 3 if they were stopped, even if they had found some solutions.
+- `verify` and `survey` exit with 1 if any picture is impossible, even if others are undecided. Otherwise `survey` exits with 3 if any of its searches was stopped. `solve` and `count` exit with 3 if they were stopped, even if they had found some solutions.
 - Pieces are lettered in the booklet's order, and the letters repeat after 62.
 - A text drawing that's more than 30 squares wide or high is scaled down, and says so.
-- `--svg` replaces its file, but refuses one that the command line names as an input, or that has just the text that came on standard input.
+- `--svg` replaces its file, even one that isn't a drawing, but refuses one that the command line names as an input, or that has just the text that came on standard input.
