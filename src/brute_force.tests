@@ -1,7 +1,7 @@
 // Random puzzles, and a slow and obvious solver for them. A shape here is a sorted list of the
 // triangles that it covers, each named by the x and y of a spot inside it.
 import random
-import ./grid { Edge }
+import ./grid { Edge, Pose }
 import ./model
 import ./puzzle { Placement }
 
@@ -131,6 +131,63 @@ pub fn sample(seed: Int) -> Sample {
     silhouette: silhouette.sorted(),
     allows_flips,
   }
+}
+
+// Piles up small pieces, each with its images in one or two poses, around a corner or the middle
+// of a square. An image is typed as it lies, so there's always a solution without flips.
+pub fn symmetrical_sample(seed: Int) -> Sample {
+  var rng = random.new(seed), pieces = List<Cells>(), silhouette = Cells()
+  poses = List.filled_by(rng.between(1, 2), _ => grid.poses(true)[rng.between(1, 7)])
+  middle = 2 * rng.below(2)
+  for _ in 0..30 {
+    near = model.triangles(-1, 2)[rng.below(36)]
+    room = positions(shapes[min(rng.below(11), rng.below(11))], true, (near.x, near.y))
+    var images: List<Cells> = [room[rng.below(room.size)]], done = 0
+    while done < images.size {
+      for pose in poses {
+        turned = posed(shifted(images[done], -middle, -middle), pose)
+        images.push_unique(shifted(turned, middle, middle))
+      }
+
+      done += 1
+    }
+
+    covered = silhouette + images.flat_map(cells => cells)
+    if pieces.size + images.size > 8 or Set.of(covered).size < covered.size { continue }
+    pieces.append(images)
+    silhouette = covered.sorted()
+  }
+
+  if pieces.is_empty() { return symmetrical_sample(seed + 1) }
+  allows_flips = rng.chance(0.5)
+  var booklet = if allows_flips { "flips yes\n" } else { "flips no\n" }
+  for at, cells in pieces { booklet.add("piece p{at} {typed(cells)}\n") }
+  Sample { booklet: "{booklet}picture pile {typed(silhouette)}", pieces, silhouette, allows_flips }
+}
+
+pub fn typed(cells: Cells) -> Text { halves(cells).join("\npart ") }
+
+// Flips and turns the cells around 0,0.
+pub fn posed(cells: Cells, pose: Pose) -> Cells {
+  var moved = cells.map(((x, y)) => (if pose.is_flipped { -x } else { x }, y))
+  for _ in 0..pose.turn.degrees by 90 { moved = moved.map(((x, y)) => (-y, x)) }
+  moved.sorted()
+}
+
+pub fn shifted(cells: Cells, right: Int, down: Int) -> Cells {
+  cells.map(((x, y)) => (x + right, y + down))
+}
+
+// Returns where some of a silhouette's cells go, if the whole is put in a pose and its first cell
+// is shifted back to where the first was.
+fn image(cells: Cells, silhouette: Cells, pose: Pose) -> Cells {
+  (x, y) = posed(silhouette, pose)[0]
+  shifted(posed(cells, pose), silhouette[0].0 - x, silhouette[0].1 - y)
+}
+
+// Returns the poses that take the silhouette onto itself.
+pub fn symmetries(silhouette: Cells) -> List<Pose> {
+  grid.poses(true).filter(pose => image(silhouette, silhouette, pose) == silhouette)
 }
 
 fn contacts(cells: Cells, others: Cells) -> Int {
