@@ -1,5 +1,7 @@
 // Finds the corners and the outlines of a region.
+import ./grid { Edge }
 import ./octagon { Octagon }
+import ./overlay
 import ./region { Region, Spot }
 import ./sectors { Direction, Sectors }
 
@@ -21,6 +23,11 @@ pub fn corners(region: Region) -> List<Corner> {
     .map(spot => Corner { spot, sectors: octagon.sectors_covered(parts, spot) })
     .filter(corner => corner.sectors.is_corner())
 }
+
+// Two outlines have the same footprint just if they cover the same area, however they're drawn.
+pub type Footprint = List<Corner>
+
+pub fn footprint(edges: List<Edge>) -> Footprint { corners(overlay.enclosed(edges)) }
 
 // Returns the loops around the region and its holes. Each has the region on its right, and starts
 // at its first corner in reading order.

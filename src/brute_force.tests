@@ -190,6 +190,13 @@ pub fn symmetries(silhouette: Cells) -> List<Pose> {
   grid.poses(true).filter(pose => image(silhouette, silhouette, pose) == silhouette)
 }
 
+// Returns whether a symmetry of the silhouette takes the one partition to the other.
+pub fn are_alike(silhouette: Cells, one: Partition, other: Partition) -> Bool {
+  symmetries(silhouette).any(pose => {
+    one.map(cells => image(cells, silhouette, pose)).sorted() == other
+  })
+}
+
 fn contacts(cells: Cells, others: Cells) -> Int {
   cells.sum(((x, y)) => others.count(other => (other.0 - x).abs() + (other.1 - y).abs() == 2))
 }

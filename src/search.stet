@@ -1,19 +1,26 @@
 // Fills a silhouette corner by corner, and backs up when a corner can't be filled.
 import ./board { Board, Undo }
 import ./dead_ends { DeadEnds }
+import ./groups { Groups }
 import ./puzzle { Placement, Puzzle }
 import ./rooms
 import ./solution { Solution }
 import ./stock { Move, Stock }
 
-// A step puts down one piece. None means that there's no limit.
-pub data Limits { solutions: Int? = none, steps: Int? = none }
+// A step puts down one piece. None means that there's no limit. With `is_distinct`, a solution
+// that's alike to an earlier one isn't passed on, and doesn't count toward `solutions`.
+pub data Limits { solutions: Int? = none, steps: Int? = none, is_distinct: Bool = false }
 
 // Only `finished` means that every permitted placement has been accounted for.
 pub type Ending = finished | found_enough | out_of_steps
 
-// Only a search can make one.
-pub type Outcome { pub readonly found: Int, pub readonly steps: Int, pub readonly ending: Ending }
+// Only a search can make one. `counted` is how many of the solutions that it found were passed on.
+pub type Outcome {
+  pub readonly found: Int,
+  pub readonly counted: Int,
+  pub readonly steps: Int,
+  pub readonly ending: Ending,
+}
 
 pub type Verdict = buildable | impossible | undecided
 
@@ -46,20 +53,26 @@ pub fn run<E>(
   }
 
   if puzzle.area_of_pieces() != puzzle.picture.shape.region.area() {
-    return Outcome { found: 0, steps: 0, ending: :finished }
+    return Outcome { found: 0, counted: 0, steps: 0, ending: :finished }
   }
 
   spare = puzzle.unused_pieces(placed)
   stock = Stock.new(puzzle, spare)
   var board = Board.new(puzzle.picture.shape, placed.flat_map(each => puzzle.edges_of(each)))
-  var left = stock.counts(), choices = List<Choice>(), found = 0, steps = 0
+  var left = stock.counts(), choices = List<Choice>(), found = 0, counted = 0, steps = 0
   var dead_ends = DeadEnds.new(), next_survey = steps_per_survey
+  var groups: Groups? = if limits.is_distinct { Groups.new(puzzle.picture.shape) } else { none }
   loop {
     var untried = List<Move>()
     if choices.size == spare.size {
       placements = copy placed + stock.placements(choices.map(choice => choice.move))
-      on_solution(Solution.of(puzzle, placements) else panic("a full board is a solution"))
+      solution = Solution.of(puzzle, placements) else panic("a full board is a solution")
       found += 1
+      is_new = if edit groups is some(known) { known.add(solution) } else { true }
+      if is_new {
+        on_solution(solution)
+        counted += 1
+      }
     } else if not dead_ends.has(board.corners, left) {
       untried = board.moves(stock, left)
     }
@@ -67,7 +80,7 @@ pub fn run<E>(
     // The first position that this backs out of had no moves, so it isn't worth remembering.
     var had_moves = false
     while untried.is_empty() {
-      last = choices.pop() else return Outcome { found, steps, ending: :finished }
+      last = choices.pop() else return Outcome { found, counted, steps, ending: :finished }
       if had_moves and found == last.found_before {
         dead_ends.add(board.corners, left, steps - last.steps_before)
       }
@@ -88,8 +101,14 @@ pub fn run<E>(
       }
     }
 
-    if found == limits.solutions { return Outcome { found, steps, ending: :found_enough } }
-    if steps == limits.steps { return Outcome { found, steps, ending: :out_of_steps } }
+    if counted == limits.solutions {
+      return Outcome { found, counted, steps, ending: :found_enough }
+    }
+
+    if steps == limits.steps {
+      return Outcome { found, counted, steps, ending: :out_of_steps }
+    }
+
     move = untried.remove(0)
     stamp = stock.stamps[move.stamp]
     left[stamp.kind] -= 1
