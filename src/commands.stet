@@ -104,9 +104,9 @@ pub fn verify(book: Booklet, max_steps: Int?, edit sheet: Sheet) -> Answer {
   if verdicts.has(:impossible) { :no } else if verdicts.has(:undecided) { :undecided } else { :yes }
 }
 
-pub fn count(puzzle: Puzzle, max_steps: Int?, edit sheet: Sheet) -> Answer {
-  outcome = search.run(puzzle, [], Limits { steps: max_steps }, _ => {})
-  say(wording.count(puzzle, outcome))
+pub fn count(puzzle: Puzzle, limits: Limits, edit sheet: Sheet) -> Answer {
+  outcome = search.run(puzzle, [], limits, _ => {})
+  say(wording.count(puzzle, outcome, limits.is_distinct))
   sheet.add_verdict(puzzle, outcome)
   answer_for(outcome)
 }
@@ -124,7 +124,7 @@ pub fn solve(puzzle: Puzzle, limits: Limits, is_plain: Bool, edit sheet: Sheet) 
     say("{legend(puzzle, solution.placements)}\n")
   })
 
-  say("{prefix}{wording.count(puzzle, outcome)}")
+  say("{prefix}{wording.count(puzzle, outcome, limits.is_distinct)}")
   if outcome.found == 0 { sheet.add_verdict(puzzle, outcome) }
   answer_for(outcome)
 }

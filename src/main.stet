@@ -24,7 +24,7 @@ type Command =
   | show(booklet: cli.File)  // draw the pieces and the silhouettes
   | verify(booklet: cli.File)  // say whether each picture can be built
   | solve(booklet: cli.File, picture: Text, Solve)  // draw solutions of a picture
-  | count(booklet: cli.File, picture: Text)  // count a picture's solutions
+  | count(booklet: cli.File, picture: Text, Counting)  // count a picture's solutions
   | hint(booklet: cli.File, picture: Text, Hint)  // suggest the next move
   | check(booklet: cli.File, picture: Text, arrangement: cli.FileOrDash)  // explain its faults
 
@@ -32,7 +32,12 @@ data Solve {
   solutions: Count?,  // draw up to N solutions, in place of one
   all: Bool,          // draw every solution
   plain: Bool,        // print just the placements, for check to read
+  distinct: Bool,     // skip a solution that's a turn or mirror image of an earlier one
 } where not all or solutions is none, "give -n or --all, but not both"
+
+data Counting {
+  distinct: Bool,  // count a solution and its turns and mirror images as one
+}
 
 data Hint {
   level: HintLevel = 1,     // 1 gives a corner, 2 its piece, and 3 the whole move
@@ -109,11 +114,13 @@ fn dispatch(options: Options, edit sheet: Sheet) -> Answer {
     :verify(file) => commands.verify(read_booklet(file, flips), max_steps, edit sheet)
     :solve(file, picture, solve) => {
       solutions: Int? = if solve.all { none } else { solve.solutions else 1 }
-      limits = Limits { solutions, steps: max_steps }
+      limits = Limits { solutions, steps: max_steps, is_distinct: solve.distinct }
       commands.solve(read_puzzle(file, picture, flips), limits, solve.plain, edit sheet)
     }
-    :count(file, picture) =>
-      commands.count(read_puzzle(file, picture, flips), max_steps, edit sheet)
+    :count(file, picture, counting) => {
+      limits = Limits { steps: max_steps, is_distinct: counting.distinct }
+      commands.count(read_puzzle(file, picture, flips), limits, edit sheet)
+    }
     :hint(file, picture, hint) => {
       chosen = read_puzzle(file, picture, flips)
       placed: List<Placement> = if hint.placed is some(so_far) {
@@ -133,7 +140,7 @@ fn dispatch(options: Options, edit sheet: Sheet) -> Answer {
 
 fn Command.inputs(self) -> List<cli.File?> {
   match self {
-    :show(file) | :verify(file) | :solve(file, _, _) | :count(file, _) => [file]
+    :show(file) | :verify(file) | :solve(file, _, _) | :count(file, _, _) => [file]
     :hint(file, _, hint) => [file, hint.placed?.file()]
     :check(file, _, submitted) => [file, submitted.file()]
   }

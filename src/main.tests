@@ -236,6 +236,70 @@ test "solve can list every solution" with scenarios {
   })
 }
 
+test "count --distinct takes solutions that are alike as one, however large" with scenarios {
+  with_tool(() => {
+    square = "picture square -7,3 39999993,3 39999993,40000003 -7,40000003"
+    write_file("book", "{copies(8, "d", rectangle(20_000_000, 10_000_000))}{square}")
+    expect run_command("count book square --distinct")
+      == prints(0, "square: 9 distinct solutions on the grid with quarter turns and no flips")
+    expect run_command("count one square --distinct")
+      == prints(0, "square: 1 distinct solution on the grid with quarter turns and no flips")
+    expect run_command("count shapes mirrored --distinct") == run_command("count shapes mirrored")
+  })
+}
+
+test "solve --distinct shows the first of each group, and -n counts those" with scenarios {
+  with_tool(() => {
+    write_file("book", "piece a b c d {rectangle(2, 1)}\npicture tray {rectangle(4, 2)}")
+    all = run_command("solve book tray --distinct --all --plain")
+    expect all == prints(0, """
+      # Solution 1
+      a at 0,0  # A
+      b at 0,1  # B
+      c at 2,0  # C
+      d at 2,1  # D
+
+      # Solution 2
+      a at 0,0          # A
+      b at 0,1          # B
+      c turn 90 at 2,0  # C
+      d turn 90 at 3,0  # D
+
+      # Solution 3
+      a turn 90 at 0,0  # A
+      b at 1,0          # B
+      c turn 90 at 3,0  # C
+      d at 1,1          # D
+
+      # Solution 4
+      a turn 90 at 0,0  # A
+      b turn 90 at 1,0  # B
+      c turn 90 at 2,0  # C
+      d turn 90 at 3,0  # D
+
+      # tray: 4 distinct solutions on the grid with quarter turns and no flips
+      """)
+    expect run_command("solve book tray --distinct -n 4 --plain") == all
+    expect run_command("solve book tray --distinct -n 3 --plain")
+      == prints(0, "{all.stdout.cut_text("# Solution 4").0}# tray: at least 3 distinct solutions")
+    expect run_command("solve book tray --distinct").stdout
+      .ends_with("\ntray: at least 1 distinct solution\n")
+  })
+}
+
+test "a stopped search for distinct solutions counts each group that it has met" with scenarios {
+  with_tool(() => {
+    write_four_halves()
+    (steps, found) = each((4, "1 distinct solution"), (10, "2 distinct solutions"))
+    command = each("count", "solve --all")
+    stopped = run_command("{command} book bar --distinct --max-steps {steps}")
+    expect stopped.exit_code == 3
+    expect stopped.stdout.ends_with(
+      "bar: at least {found}. The search was stopped after {steps} steps.\n"
+    )
+  })
+}
+
 test "check accepts what solve prints" with scenarios {
   with_tool(() => {
     solved = run_command("solve shapes mirrored --flips yes --plain").stdout

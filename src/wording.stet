@@ -12,15 +12,20 @@ pub fn verdict(puzzle: Puzzle, outcome: Outcome) -> Text {
   "{puzzle.picture.name}: {answer}"
 }
 
-pub fn count(puzzle: Puzzle, outcome: Outcome) -> Text {
+pub fn count(puzzle: Puzzle, outcome: Outcome, is_distinct: Bool) -> Text {
   if outcome.verdict() != :buildable { return verdict(puzzle, outcome) }
   name = puzzle.picture.name
-  solutions = outcome.found.with_noun("solution", "solutions")
+  solutions = counted(outcome, is_distinct)
   match outcome.ending {
     :finished => "{name}: {solutions} {scope(puzzle)}"
     :found_enough => "{name}: at least {solutions}"
     :out_of_steps => "{name}: at least {solutions}. {stopped(outcome)}"
   }
+}
+
+fn counted(outcome: Outcome, is_distinct: Bool) -> Text {
+  noun = if is_distinct { "distinct solution" } else { "solution" }
+  outcome.counted.with_noun(noun, "{noun}s")
 }
 
 pub fn dead_end(puzzle: Puzzle) -> Text {

@@ -28,6 +28,10 @@ expect_exit 0 "$PROGRAM" count "$examples/pentominoes.txt" 20x3
 expect_text out '20x3: 8 solutions'
 expect_exit 0 "$PROGRAM" count "$examples/pentominoes.txt" courtyard
 expect_text out 'courtyard: 520 solutions'
+expect_exit 0 "$PROGRAM" count "$examples/pentominoes.txt" 20x3 --distinct
+expect_text out '20x3: 2 distinct solutions'
+expect_exit 0 "$PROGRAM" count "$examples/pentominoes.txt" courtyard --distinct
+expect_text out 'courtyard: 65 distinct solutions'
 
 expect_exit 2 "$PROGRAM" verify missing
 expect_text err 'no such file or folder'
