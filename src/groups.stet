@@ -29,21 +29,28 @@ pub fn Groups.new(silhouette: Shape) -> Groups {
 pub fn Groups.add(edit self, solution: Solution) -> Bool {
   if @symmetries.is_empty() { return true }
 
-  var patterns = List.filled(@symmetries.size + 1, Pattern())
-  for edges in solution.edges {
-    if not @images.has(edges) { @learn(edges) }
-    for at, number in @images[edges] { patterns[at].push(number) }
+  places = solution.edges.map(edges => @images.position(edges) else @learn(edges))
+  for view in 0..=@symmetries.size {
+    if @firsts.has(@pattern(places, view)) { return false }
   }
 
-  for edit pattern in patterns { pattern.sort() }
-  if patterns.any(pattern => @firsts.has(pattern)) { return false }
-  @firsts.add(patterns[0])
+  @firsts.add(@pattern(places, 0))
   true
 }
 
-fn Groups.learn(edit self, edges: [Edge]) {
+// `places` are positions in `images`, and `view` is an index into each of their lists.
+fn Groups.pattern(self, places: [Int], view: Int) -> Pattern {
+  var numbers = places.map(place => @images.value_at(place)[view])
+  numbers.sort()
+  numbers
+}
+
+// Adds a piece to `images`, and returns its position there.
+fn Groups.learn(edit self, edges: [Edge]) -> Int {
   images = [copy edges] + @symmetries.map(each => each.apply(edges))
   @images[edges] = images.map(image => {
     @numbers.get_or_insert(boundary.footprint(image), Number(@numbers.size))
   })
+
+  @images.size - 1
 }
