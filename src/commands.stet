@@ -9,6 +9,7 @@ import ./region { Spot }
 import ./scene { Scene }
 import ./search { Limits, Outcome, Verdict }
 import ./solution { Solution }
+import ./survey { Finding, examine }
 import ./text_drawing
 import ./wording
 
@@ -47,6 +48,14 @@ fn Sheet.draw(edit self, take drawn: Scene) {
 fn Sheet.add_verdict(edit self, puzzle: Puzzle, outcome: Outcome) {
   title = "{puzzle.picture.name}: {outcome.verdict().name}"
   @add(Scene { ..scene.of_picture(puzzle.picture), title })
+}
+
+// Adds a picture to the booklet's answer sheet.
+fn Sheet.add_answer(edit self, puzzle: Puzzle, found: Solution?, outcome: Outcome) {
+  match found {
+    some(solution) => @add(scene.of_arrangement(puzzle, solution.placements))
+    none => @add_verdict(puzzle, outcome)
+  }
 }
 
 pub fn show(book: Booklet, edit sheet: Sheet) -> Answer {
@@ -93,15 +102,28 @@ pub fn verify(book: Booklet, max_steps: Int?, edit sheet: Sheet) -> Answer {
     (found, outcome) = search.first(puzzle, [], max_steps)
     say(wording.verdict(puzzle, outcome))
     verdicts.push(outcome.verdict())
-    match found {
-      some(solution) => sheet.add(scene.of_arrangement(puzzle, solution.placements))
-      none => sheet.add_verdict(puzzle, outcome)
-    }
+    sheet.add_answer(puzzle, found, outcome)
   }
 
   built = verdicts.count(verdict => verdict == :buildable)
   say("Built {built} of {verdicts.size.with_noun("picture", "pictures")}.")
   if verdicts.has(:impossible) { :no } else if verdicts.has(:undecided) { :undecided } else { :yes }
+}
+
+// Each count stops at `wanted` distinct solutions.
+pub fn survey(book: Booklet, wanted: Int?, max_steps: Int?, edit sheet: Sheet) -> Answer {
+  var findings = List<Finding>()
+  for picture in book.pictures {
+    puzzle = book.puzzle(picture)
+    finding = examine(puzzle, wanted, max_steps)
+    say(wording.finding(puzzle, finding))
+    sheet.add_answer(puzzle, finding.first, finding.outcome)
+    findings.push(finding)
+  }
+
+  say(wording.totals(findings))
+  if findings.any(each => each.outcome.verdict() == :impossible) { return :no }
+  if findings.any(each => each.was_stopped()) { :undecided } else { :yes }
 }
 
 pub fn count(puzzle: Puzzle, limits: Limits, edit sheet: Sheet) -> Answer {

@@ -23,10 +23,15 @@ data Options {
 type Command =
   | show(booklet: cli.File)  // draw the pieces and the silhouettes
   | verify(booklet: cli.File)  // say whether each picture can be built
+  | survey(booklet: cli.File, Survey)  // count each picture's distinct solutions
   | solve(booklet: cli.File, picture: Text, Solve)  // draw solutions of a picture
   | count(booklet: cli.File, picture: Text, Counting)  // count a picture's solutions
   | hint(booklet: cli.File, picture: Text, Hint)  // suggest the next move
   | check(booklet: cli.File, picture: Text, arrangement: cli.FileOrDash)  // explain its faults
+
+data Survey {
+  solutions: Count?,  // stop each count at N distinct solutions
+}
 
 data Solve {
   solutions: Count?,  // draw up to N solutions, in place of one
@@ -52,6 +57,7 @@ Options is cli.Cli {
   flips as "--flips CHOICE", max_steps as "--max-steps N", command as "COMMAND"
 }
 
+Survey is cli.Cli { solutions as "-n N" }
 Solve is cli.Cli { solutions as "-n N" }
 Hint is cli.Cli { placed as "--from FILE" }
 
@@ -112,6 +118,8 @@ fn dispatch(options: Options, edit sheet: Sheet) -> Answer {
   match options.command {
     :show(file) => commands.show(read_booklet(file, flips), edit sheet)
     :verify(file) => commands.verify(read_booklet(file, flips), max_steps, edit sheet)
+    :survey(file, survey) =>
+      commands.survey(read_booklet(file, flips), survey.solutions, max_steps, edit sheet)
     :solve(file, picture, solve) => {
       solutions: Int? = if solve.all { none } else { solve.solutions else 1 }
       limits = Limits { solutions, steps: max_steps, is_distinct: solve.distinct }
@@ -140,7 +148,9 @@ fn dispatch(options: Options, edit sheet: Sheet) -> Answer {
 
 fn Command.inputs(self) -> List<cli.File?> {
   match self {
-    :show(file) | :verify(file) | :solve(file, _, _) | :count(file, _, _) => [file]
+    :show(file) | :verify(file) | :survey(file, _) | :solve(file, _, _) | :count(file, _, _) => [
+      file,
+    ]
     :hint(file, _, hint) => [file, hint.placed?.file()]
     :check(file, _, submitted) => [file, submitted.file()]
   }

@@ -104,6 +104,7 @@ test "every command obeys --flips, or else the booklet" with scenarios {
     write_file("mine", "slant flip at 0,0")
     for command in [
       "verify book",
+      "survey book",
       "solve book mirrored",
       "count book mirrored",
       "hint book mirrored",
@@ -481,6 +482,7 @@ test "a drawing never replaces an input" with scenarios {
     for command in [
       "show one",
       "verify one",
+      "survey one",
       "solve one square",
       "count one square",
       "hint one square",
@@ -522,5 +524,95 @@ test "no command changes an arrangement, however it gets it" (at: Point, has_com
     // Any other file is still replaced, even one of the same size.
     expect run_command("check one square - --svg drawing", input: mine).exit_code == 1
     expect read_file("drawing")?.starts_with("<svg") == true
+  })
+}
+
+fn survey(book: Str, options: Str = "") -> CommandResult {
+  write_file("book", book)
+  run_command("survey book {options}".trim())
+}
+
+test "a survey counts each picture's distinct solutions" with scenarios {
+  with_tool(() => {
+    book = """
+      piece left 0,0 1,0 2,1 1,1
+      piece right 1,0 2,0 1,1 0,1
+      piece big 0,0 2,0 1,1
+      piece tip1 tip2 0,0 1,0 0,1
+      picture bar 0,0 4,0 4,1 0,1
+      picture roof 0,2 2,0 4,2
+      picture boat 0,0 5,0 4,1 1,1
+      picture twins 0,1 1,0 2,0 3,1
+        part 4,1 5,0 6,0 7,1
+      """
+    expect survey(book) == prints(0, """
+      bar: 1 distinct solution (2 in all)
+      roof: 4 distinct solutions (5 in all)
+      boat: 2 distinct solutions (4 in all)
+      twins: 2 distinct solutions (4 in all)
+      Built 4 of 4 pictures. Unique: 1.
+      """)
+    expect survey("{copies(20, "d", rectangle(2, 1))}picture lane {rectangle(20, 2)}")
+      == prints(0, """
+        lane: 5,545 distinct solutions (10,946 in all)
+        Built 1 of 1 picture. Unique: 0.
+        """)
+  })
+}
+
+test "a survey stops each count at -n distinct solutions" with scenarios {
+  with_tool(() => {
+    book = """
+      piece a b c d e f g h 0,0 2,0 2,1 0,1
+      picture square 0,0 4,0 4,4 0,4
+      picture frame 0,0 5,0 5,5 0,5
+        hole 1,1 4,1 4,4 1,4
+      picture oblong 0,0 6,0 6,4 0,4
+        hole 1,1 5,1 5,3 1,3
+      picture door 0,0 6,0 6,3 0,3
+        hole 1,1 3,1 3,2 1,2
+      picture lane 0,0 16,0 16,1 0,1
+      """
+    expect survey(book, "-n 5") == prints(0, """
+      square: at least 5 distinct solutions
+      frame: 1 distinct solution (2 in all)
+      oblong: 2 distinct solutions (2 in all)
+      door: 4 distinct solutions (8 in all)
+      lane: 1 distinct solution (1 in all)
+      Built 5 of 5 pictures. Unique: 2.
+      """)
+    expect survey(book, "-n 0").exit_code == 2
+  })
+}
+
+test "a picture isn't unique until its search has finished" with scenarios {
+  with_tool(() => {
+    expect survey(one, "-n 1")
+      == prints(0, "square: at least 1 distinct solution\nBuilt 1 of 1 picture. Unique: 0.")
+    expect survey(one, "--max-steps 1")
+      == prints(3, "square: undecided (stopped)\nBuilt 0 of 1 picture. Unique: 0.")
+    expect survey(one, "--max-steps 3") == prints(3, """
+      square: at least 1 distinct solution (stopped)
+      Built 1 of 1 picture. Unique: 0.
+      """)
+    expect survey(one, each("-n 2", "--max-steps 4"))
+      == prints(0, "square: 1 distinct solution (2 in all)\nBuilt 1 of 1 picture. Unique: 1.")
+  })
+}
+
+test "in a survey, an impossible picture outweighs a stopped search" with scenarios {
+  with_tool(() => {
+    speck = "picture speck 0,0 1,0 0,1"
+    surveyed = survey(each("{one}\n{speck}", "{speck}\n{one}"), "--max-steps {each(1, 3)}")
+    expect surveyed.exit_code == 1
+    expect surveyed.stdout.lines()
+      .has("speck: impossible on the grid with quarter turns and no flips")
+  })
+}
+
+test "a survey draws the same answer sheet as verify" with scenarios {
+  with_tool(() => {
+    options = "--flips {each("yes", "no")} --max-steps {each(1, 3, 100)}"
+    expect svg_from("survey shapes {options}") == svg_from("verify shapes {options}")
   })
 }

@@ -1,6 +1,7 @@
 // Puts the outcome of a search into words.
 import ./puzzle { Placement, Puzzle }
 import ./search { Outcome }
+import ./survey { Finding }
 
 pub fn verdict(puzzle: Puzzle, outcome: Outcome) -> Text {
   answer = match outcome.verdict() {
@@ -26,6 +27,28 @@ pub fn count(puzzle: Puzzle, outcome: Outcome, is_distinct: Bool) -> Text {
 fn counted(outcome: Outcome, is_distinct: Bool) -> Text {
   noun = if is_distinct { "distinct solution" } else { "solution" }
   outcome.counted.with_noun(noun, "{noun}s")
+}
+
+// A picture's line in a survey.
+pub fn finding(puzzle: Puzzle, found: Finding) -> Text {
+  outcome = found.outcome
+  solutions = counted(outcome, is_distinct: true)
+  answer = match (outcome.verdict(), outcome.ending) {
+    (:impossible, _) => "impossible {scope(puzzle)}"
+    (:undecided, _) => "undecided (stopped)"
+    (:buildable, :finished) => "{solutions} ({outcome.found.with_commas()} in all)"
+    (:buildable, :found_enough) => "at least {solutions}"
+    (:buildable, :out_of_steps) => "at least {solutions} (stopped)"
+  }
+
+  "{puzzle.picture.name}: {answer}"
+}
+
+// A survey's last line.
+pub fn totals(findings: [Finding]) -> Text {
+  built = findings.count(each => each.outcome.verdict() == :buildable).with_commas()
+  unique = findings.count(each => each.is_unique()).with_commas()
+  "Built {built} of {findings.size.with_noun("picture", "pictures")}. Unique: {unique}."
 }
 
 pub fn dead_end(puzzle: Puzzle) -> Text {
