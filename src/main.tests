@@ -616,3 +616,45 @@ test "a survey draws the same answer sheet as verify" with scenarios {
     expect svg_from("survey shapes {options}") == svg_from("verify shapes {options}")
   })
 }
+
+const slant_and_tip = "piece slant 0,0 1,0 2,1 1,1\npiece tip 0,0 1,0 0,1"
+
+test "a survey says which pictures need a flip" with scenarios {
+  with_tool(() => {
+    book = "{slant_and_tip}\npicture west 0,0 2,0 1,1 0,1"
+    expect survey(book) == prints(1, """
+      west: impossible on the grid with quarter turns and no flips; a flip would solve it
+      Built 0 of 1 picture. Unique: 0.
+      """)
+    expect survey(book, "--flips yes") == prints(0, """
+      west: 1 distinct solution (1 in all); needs a flip
+      Built 1 of 1 picture. Unique: 1.
+      """)
+  })
+}
+
+test "a stopped search for flips leaves the picture's own answer as it is" with scenarios {
+  with_tool(() => {
+    // Without flips the slant fits nowhere, which takes no steps to find out.
+    book = "piece slant 0,0 1,0 2,1 1,1\npicture mirrored 1,0 2,0 1,1 0,1"
+    expect survey(book, "--max-steps 0") == prints(1, """
+      mirrored: impossible on the grid with quarter turns and no flips; flips undecided
+      Built 0 of 1 picture. Unique: 0.
+      """)
+    expect survey(book, "--max-steps 0 --flips yes")
+      == prints(3, "mirrored: undecided (stopped)\nBuilt 0 of 1 picture. Unique: 0.")
+  })
+}
+
+test "a survey exits with 3 if just the search without flips was stopped" with scenarios {
+  with_tool(() => {
+    book = "flips yes\n{tangram}\npicture square {rectangle(4, 4)}"
+    expect survey(book, "-n 1 --max-steps 15") == prints(3, """
+      square: at least 1 distinct solution; flips undecided
+      Built 1 of 1 picture. Unique: 0.
+      """)
+
+    // The two searches take more than 20 steps between them.
+    expect survey(book, "-n 1 --max-steps 20").exit_code == 0
+  })
+}

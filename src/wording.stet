@@ -41,7 +41,9 @@ pub fn finding(puzzle: Puzzle, found: Finding) -> Text {
     (:buildable, :out_of_steps) => "at least {solutions} (stopped)"
   }
 
-  "{puzzle.picture.name}: {answer}"
+  var line = "{puzzle.picture.name}: {answer}"
+  if found.remark is some(remark) { line.add("; {remark.text}") }
+  line
 }
 
 // A survey's last line.
