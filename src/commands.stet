@@ -6,6 +6,7 @@ import ./faults { Fault }
 import ./hints
 import ./puzzle { Placement, Puzzle }
 import ./region { Spot }
+import ./repeats { Originals }
 import ./scene { Scene }
 import ./search { Limits, Outcome, Verdict }
 import ./solution { Solution }
@@ -112,16 +113,18 @@ pub fn verify(book: Booklet, max_steps: Int?, edit sheet: Sheet) -> Answer {
 
 // Each count stops at `wanted` distinct solutions.
 pub fn survey(book: Booklet, wanted: Int?, max_steps: Int?, edit sheet: Sheet) -> Answer {
-  var findings = List<Finding>()
+  var findings = List<Finding>(), originals = Originals.new(book.allows_flips), repeats = 0
   for picture in book.pictures {
     puzzle = book.puzzle(picture)
     finding = examine(puzzle, wanted, max_steps)
-    say(wording.finding(puzzle, finding))
+    original = originals.add(picture)
+    if original is not none { repeats += 1 }
+    say(wording.finding(puzzle, finding, original))
     sheet.add_answer(puzzle, finding.first, finding.outcome)
     findings.push(finding)
   }
 
-  say(wording.totals(findings))
+  say(wording.totals(findings, repeats))
   if findings.any(each => each.outcome.verdict() == :impossible) { return :no }
   if findings.any(each => each.was_stopped()) { :undecided } else { :yes }
 }

@@ -29,8 +29,8 @@ fn counted(outcome: Outcome, is_distinct: Bool) -> Text {
   outcome.counted.with_noun(noun, "{noun}s")
 }
 
-// A picture's line in a survey.
-pub fn finding(puzzle: Puzzle, found: Finding) -> Text {
+// A picture's line in a survey. `original` is the picture that it repeats.
+pub fn finding(puzzle: Puzzle, found: Finding, original: Text?) -> Text {
   outcome = found.outcome
   solutions = counted(outcome, is_distinct: true)
   answer = match (outcome.verdict(), outcome.ending) {
@@ -43,14 +43,16 @@ pub fn finding(puzzle: Puzzle, found: Finding) -> Text {
 
   var line = "{puzzle.picture.name}: {answer}"
   if found.remark is some(remark) { line.add("; {remark.text}") }
+  if original is some(name) { line.add("; repeats {name}") }
   line
 }
 
 // A survey's last line.
-pub fn totals(findings: [Finding]) -> Text {
+pub fn totals(findings: [Finding], repeats: Int) -> Text {
   built = findings.count(each => each.outcome.verdict() == :buildable).with_commas()
   unique = findings.count(each => each.is_unique()).with_commas()
-  "Built {built} of {findings.size.with_noun("picture", "pictures")}. Unique: {unique}."
+  pictures = findings.size.with_noun("picture", "pictures")
+  "Built {built} of {pictures}. Unique: {unique}. Repeats: {repeats.with_commas()}."
 }
 
 pub fn dead_end(puzzle: Puzzle) -> Text {
