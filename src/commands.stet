@@ -111,10 +111,33 @@ pub fn verify(book: Booklet, max_steps: Int?, edit sheet: Sheet) -> Answer {
   if verdicts.has(:impossible) { :no } else if verdicts.has(:undecided) { :undecided } else { :yes }
 }
 
+spec fn is_built_in_full(found: Finding) -> Bool {
+  found.outcome.found > 0 and found.outcome.ending != :out_of_steps and found.remark != :undecided
+}
+
 // Each count stops at `wanted` distinct solutions.
 pub fn survey(book: Booklet, wanted: Int?, max_steps: Int?, edit sheet: Sheet) -> Answer {
+  // Each picture is examined in turn, even one that's a repeat.
+  claim if succeeds { examine.calls.size == book.pictures.size }
+  claim before examine(puzzle, _, _) {
+    book.pictures.get(examine.calls.size) == puzzle.picture and puzzle.pieces == book.pieces
+  }
+
+  claim if succeeds {
+    (result == :no) == any examine returned found { found.outcome.verdict() == :impossible }
+  }
+
+  claim if succeeds {
+    (result == :yes) == every examine returned found { is_built_in_full(found) }
+  }
+
   var findings = List<Finding>(), originals = Originals.new(book.allows_flips), repeats = 0
   for picture in book.pictures {
+    invariant findings.any(each => each.outcome.verdict() == :impossible)
+      == any examine returned found { found.outcome.verdict() == :impossible }
+    invariant findings.all(each => each.outcome.verdict() != :impossible and not each.was_stopped())
+      == every examine returned found { is_built_in_full(found) }
+
     puzzle = book.puzzle(picture)
     finding = examine(puzzle, wanted, max_steps)
     original = originals.add(picture)

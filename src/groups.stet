@@ -25,8 +25,12 @@ pub fn Groups.new(silhouette: Shape) -> Groups {
   Groups { symmetries: symmetry.all_of(silhouette) }
 }
 
+pub spec fn Groups.is_empty(self) -> Bool { @firsts.size == 0 }
+
 // Returns whether the solution is the first of its group. No solution may be added twice.
 pub fn Groups.add(edit self, solution: Solution) -> Bool {
+  claim if (old self).is_empty() { result }
+
   if @symmetries.is_empty() { return true }
 
   places = solution.edges.map(edges => @images.position(edges) else @learn(edges))

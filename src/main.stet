@@ -109,7 +109,10 @@ spec fn obeys(flips: Flips?, allows_flips: Bool) -> Bool {
 
 fn dispatch(options: Options, edit sheet: Sheet) -> Answer {
   claim before search.run(puzzle, _, limits, _) {
-    obeys(options.flips, puzzle.allows_flips) and limits.steps == options.max_steps
+    // A survey tries the opposite rule too, but only for its remark on flips.
+    is_for_remark = options.command is :survey(_, _) and not limits.is_distinct
+    (is_for_remark or obeys(options.flips, puzzle.allows_flips))
+      and limits.steps == options.max_steps
   }
 
   claim before faults.find(puzzle, _) { obeys(options.flips, puzzle.allows_flips) }

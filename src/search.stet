@@ -52,6 +52,10 @@ pub fn run<E>(
       and every Solution.of returned checked { checked is not none }
   }
 
+  // If there's any solution, there's a distinct one.
+  claim if succeeds { min(result.found, 1) <= result.counted <= result.found }
+  claim if succeeds and not limits.is_distinct { result.counted == result.found }
+
   if puzzle.area_of_pieces() != puzzle.picture.shape.region.area() {
     return Outcome { found: 0, counted: 0, steps: 0, ending: :finished }
   }
@@ -63,6 +67,9 @@ pub fn run<E>(
   var dead_ends = DeadEnds.new(), next_survey = steps_per_survey
   var groups: Groups? = if limits.is_distinct { Groups.new(puzzle.picture.shape) } else { none }
   loop {
+    invariant min(found, 1) <= counted <= found
+    invariant if found == 0 and groups is some(known) { known.is_empty() }
+
     var untried = List<Move>()
     if choices.size == spare.size {
       placements = copy placed + stock.placements(choices.map(choice => choice.move))

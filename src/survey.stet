@@ -15,6 +15,28 @@ pub data Finding { outcome: Outcome, first: Solution?, remark: Remark? }
 
 // It stops at `wanted` distinct solutions.
 pub fn examine(puzzle: Puzzle, wanted: Int?, max_steps: Int?) -> Finding {
+  // The counts and the drawing are for this puzzle, and never for the opposite rule on flips.
+  claim any search.run(searched, placed, limits, _) returned outcome {
+    searched == puzzle
+      and placed.is_empty()
+      and limits == Limits { solutions: wanted, steps: max_steps, is_distinct: true }
+      and outcome == result.outcome
+  }
+
+  claim (result.first is not none) == (result.outcome.found > 0)
+  claim if result.first is some(solution) { Solution.of(puzzle, solution.placements) is not none }
+
+  claim (result.remark == :needs_a_flip)
+    == (puzzle.allows_flips
+      and result.outcome.found > 0
+      and search.first(Puzzle { ..puzzle, allows_flips: false }, [], max_steps).1.verdict()
+        == :impossible)
+  claim (result.remark == :flip_would_solve)
+    == (not puzzle.allows_flips
+      and result.outcome.verdict() == :impossible
+      and search.first(Puzzle { ..puzzle, allows_flips: true }, [], max_steps).1.verdict()
+        == :buildable)
+
   var first: Solution? = none
   limits = Limits { solutions: wanted, steps: max_steps, is_distinct: true }
   outcome = search.run(puzzle, [], limits, solution => {
@@ -38,8 +60,12 @@ fn remark_on_flips(puzzle: Puzzle, verdict: Verdict, max_steps: Int?) -> Remark?
   }
 }
 
-pub fn Finding.is_unique(self) -> Bool { @outcome.ending == :finished and @outcome.counted == 1 }
+pub fn Finding.is_unique(self) -> Bool {
+  claim if result { @outcome.ending == :finished }
+
+  @outcome.ending == :finished and @outcome.counted == 1
+}
 
 pub fn Finding.was_stopped(self) -> Bool {
-  @outcome.ending == :out_of_steps or @remark == :undecided
+  @outcome.ending == :out_of_steps or @outcome.verdict() == :undecided or @remark == :undecided
 }
