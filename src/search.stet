@@ -56,6 +56,13 @@ pub fn run<E>(
   claim if succeeds { min(result.found, 1) <= result.counted <= result.found }
   claim if succeeds and not limits.is_distinct { result.counted == result.found }
 
+  // Each solution is sorted by this silhouette's symmetries, and each new group is counted.
+  claim before Groups.new(silhouette) { silhouette == puzzle.picture.shape }
+  claim if succeeds and limits.is_distinct {
+    Groups.add.calls.size == result.found
+      and result.counted == Groups.add.calls.count(call => call.result == true)
+  }
+
   if puzzle.area_of_pieces() != puzzle.picture.shape.region.area() {
     return Outcome { found: 0, counted: 0, steps: 0, ending: :finished }
   }
@@ -69,6 +76,11 @@ pub fn run<E>(
   loop {
     invariant min(found, 1) <= counted <= found
     invariant if found == 0 and groups is some(known) { known.is_empty() }
+    invariant (groups is not none) == limits.is_distinct
+    invariant if limits.is_distinct {
+      Groups.add.calls.size == found
+        and counted == Groups.add.calls.count(call => call.result == true)
+    }
 
     var untried = List<Move>()
     if choices.size == spare.size {
