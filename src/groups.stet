@@ -108,7 +108,6 @@ fn Groups.places_of(edit self, pieces: [List<Edge>]) -> List<Int> {
   for done, edges in pieces {
     invariant places.size == done
     invariant every at, place in places { @images.keys().get(place) == pieces[at] }
-    invariant @views == old @views and @kept == old @kept
 
     places.push(@images.position(edges) else @learn(edges))
   }
@@ -127,7 +126,6 @@ fn Groups.learn(edit self, edges: [Edge]) -> Int {
 
   // Numbers that were given stay as they are, so the patterns still stand for the same footprints.
   prove every at, first in @kept { is_pattern_of(@firsts.keys()[at], first, @numbers) } by {
-    prove first.all(each => earlier.has(each))
     prove patterns.numbers_of(first, @numbers) == patterns.numbers_of(first, earlier)
   }
 

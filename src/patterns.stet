@@ -56,15 +56,10 @@ pub proof fn agree(
 
   (in_a, in_b) = (numbers_of(of_a, numbers), numbers_of(of_b, numbers))
   if a == b {
-    prove is_permutation(in_a, in_b)
     permutation_map(in_a, in_b, number => numbers.keys().get(number) else [])
     prove in_a.map(number => numbers.keys().get(number) else []) == of_a
     prove in_b.map(number => numbers.keys().get(number) else []) == of_b
   }
 
-  if is_permutation(of_a, of_b) {
-    permutation_map(of_a, of_b, each => numbers.get(each) else 0)
-    prove is_permutation(a, b)
-    permutation_sorted(a, b, (x, y) => x < y)
-  }
+  if is_permutation(of_a, of_b) { permutation_sorted(a, b, (x, y) => x < y) }
 }
