@@ -8,6 +8,8 @@ solve_and_check() {
   grep -q '^Hint 3' hint
   "$PROGRAM" check "$1" p solution --svg drawing.svg > report
   grep -q '^p: solved' report
+  "$PROGRAM" survey "$1" -n 2 > report
+  grep -qxF "p: $2" report
 }
 
 # 20,000 pieces.
@@ -15,7 +17,7 @@ solve_and_check() {
   echo "piece $(seq -s ' ' 20000) 0,0 1,0 0,1"
   echo 'picture p 0,0 100,0 100,100 0,100'
 } > many
-solve_and_check many
+solve_and_check many 'at least 2 distinct solutions'
 
 # 900 holes, with a neck between each and the next.
 {
@@ -27,7 +29,7 @@ solve_and_check many
     done
   done
 } > holes
-solve_and_check holes
+solve_and_check holes '1 distinct solution (1 in all)'
 
 # The largest coordinates, and a piece that's placed as far out as it can be.
 far=100000000
@@ -35,11 +37,27 @@ far=100000000
   echo "piece a b -$far,-$far $far,-$far -$far,$far"
   echo "picture p -$far,-$far $far,-$far $far,$far -$far,$far"
 } > huge
-solve_and_check huge
+solve_and_check huge '1 distinct solution (2 in all)'
 code=0
 echo "a turn 180 at $far,$far" | "$PROGRAM" check huge p - --svg drawing.svg > report || code=$?
 test "$code" = 1
 grep -q '^Outside the silhouette, under a: area 20000000000000000,' report
+
+# 5,000 pictures, of which the second half repeat the first.
+{
+  echo 'piece a b 0,0 1,0 1,1 0,1'
+  for x in $(seq 2500); do
+    echo "picture wide$x 0,0 1,0 1,1 0,1"
+    echo "part $x,0 $((x + 1)),0 $((x + 1)),1 $x,1"
+  done
+  for y in $(seq 2500); do
+    echo "picture tall$y 0,0 1,0 1,1 0,1"
+    echo "part 0,$y 1,$y 1,$((y + 1)) 0,$((y + 1))"
+  done
+} > thick
+"$PROGRAM" survey thick > report
+grep -qxF 'tall2500: 1 distinct solution (1 in all); repeats wide2500' report
+grep -qxF 'Built 5,000 of 5,000 pictures. Unique: 5,000. Repeats: 2,500.' report
 
 # More dead ends than fit in memory. The bar is too long, wherever the rest go.
 {

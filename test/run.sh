@@ -41,6 +41,7 @@ to_full_disk() { timeout 20 "$PROGRAM" "$@" > /dev/full; }
 cp "$examples/tangram.txt" "$examples/pentominoes.txt" .
 for command in \
   'verify tangram.txt' \
+  'survey pentominoes.txt' \
   'show tangram.txt' \
   'count tangram.txt fish --max-steps 0' \
   'hint tangram.txt window' \
