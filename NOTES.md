@@ -15,10 +15,9 @@ None.
 
 ## Other rules
 - Without `--distinct`, a solution's mirror image, or a turn of it, is a new solution.
-- Two solutions are alike if a turn or mirror image of the whole silhouette onto itself takes the pieces' outlines in one onto those in the other. Names don't matter, and nor does whether flips are allowed.
+- A repeat names the earliest picture that it repeats, and still gets its own search and answer.
 - A search that has nothing left to try when it reaches `-n` has finished, so its count is exact.
 - `survey` settles its remark about flips by a second search, with the opposite rule on flips, which ends at its first solution. That solution is never counted or drawn. A picture that's undecided gets no such remark.
-- A picture repeats the earliest one that a permitted move makes into it. So a mirror image is a repeat only if flips are allowed.
 - A difference in area counts as a finished search. It ends before its first step, and every command but `survey` gives both areas.
 - A coordinate beyond 100,000,000 either way is refused, so that the arithmetic stays exact. Nothing else has a limit.
 - A booklet is taken to have under twenty pieces. More are accepted, but a search may then not end in minutes, even for a picture that can be built.
@@ -30,7 +29,7 @@ None.
 - Each gap, overlap and stretch outside the silhouette is reported as one connected area with the same pieces on it. Its corners can be in the middle of a square.
 - At a dead end, a hint takes back the fewest pieces from the end of the arrangement's lines. If a search for that is stopped, it names none.
 - The same input always gives the same solutions and hints, in the same order.
-- `verify` and `survey` exit with 1 if any picture is impossible, even if others are undecided. Otherwise `survey` exits with 3 if any of its searches was stopped. `solve` and `count` exit with 3 if they were stopped, even if they had found some solutions.
+- `verify` exits with 1 if any picture is impossible, even if others are undecided. `solve` and `count` exit with 3 if they were stopped, even if they had found some solutions.
 - Pieces are lettered in the booklet's order, and the letters repeat after 62.
 - A text drawing that's more than 30 squares wide or high is scaled down, and says so.
 - `--svg` replaces its file, even one that isn't a drawing, but refuses one that the command line names as an input, or that has just the text that came on standard input.

@@ -37,8 +37,9 @@ const steps_per_survey = 1000
 // A move that has been made, and the others for the same corner that are still to be tried.
 data Choice { move: Move, undo: Undo, untried: List<Move>, found_before: Int, steps_before: Int }
 
-// Passes each solution to `on_solution` once, with its pieces in the order that they were put down.
-// The search builds on `placed`, which has to be free of faults, apart from being incomplete.
+// Passes each solution that's counted to `on_solution` once, with its pieces in the order that they
+// were put down. The search builds on `placed`, which has to be free of faults, apart from being
+// incomplete.
 pub fn run<E>(
   puzzle: Puzzle,
   placed: [Placement],
