@@ -1,11 +1,12 @@
 # Notes
 
 ## Open questions
-None.
+1. Is a face-up piece identical to an unmarked one of the same shape? It's taken to be, since "from above it looks like any other". So swapping the two never makes a new solution, and marking a piece never raises a count.
+2. Does `show` say `, face up` where flips aren't allowed? It does. "The wording is as today" is taken to be about the searches' answers and the fault for a flip.
 
 ## Rules that must always hold
 1. Anything that's called a solution uses every piece once, and covers the silhouette exactly, with no overlaps.
-2. A piece is only shifted by whole squares, given quarter turns, and flipped if flips are allowed.
+2. A piece is only shifted by whole squares, given quarter turns, and flipped if flips are allowed. No solution, hint or accepted arrangement has a face-up piece flipped.
 3. A picture is never called impossible unless a search of all those placements has finished. A search that was stopped says so.
 4. Every solution is counted once. Swapping identical pieces never makes a new one.
 5. A hint never leads to a dead end.
@@ -21,10 +22,13 @@ None.
 - A difference in area counts as a finished search. It ends before its first step, and every command but `survey` gives both areas.
 - A coordinate beyond 100,000,000 either way is refused, so that the arithmetic stays exact. Nothing else has a limit.
 - A booklet is taken to have under twenty pieces. More are accepted, but a search may then not end in minutes, even for a picture that can be built.
-- Pieces are identical if a permitted move turns one into the other, whatever their names and however they're drawn. So mirror images are identical only if flips are allowed.
+- Pieces are identical if a permitted move turns one into the other, whatever their names and however they're drawn. So mirror images are identical only if one of them may be flipped.
+- Where either a face-up piece or an unmarked one could go, a solution or a hint uses the face-up one first, unless their shape is its own mirror image.
+- A hint takes the pieces that are down by their names. So an unmarked piece that lies where its face-up twin has to go is a dead end.
 - Without flips, `check` refuses any `flip`, even of a symmetrical piece.
 - An outline may touch itself, but not cross itself. A spur with no width is ignored, wherever it goes. A hole has to be inside the shape as it stands after the lines above, and a part outside it. Either may touch the edge.
 - A line, and any comment on it, ends at any of Unicode's line breaks, including a lone CR.
+- The message for a bad `faceup` line gives each of its names that isn't a piece's.
 - In an arrangement, an unknown piece is bad input. A missing or repeated one is a fault.
 - Each gap, overlap and stretch outside the silhouette is reported as one connected area with the same pieces on it. Its corners can be in the middle of a square.
 - At a dead end, a hint takes back the fewest pieces from the end of the arrangement's lines. If a search for that is stopped, it names none.
