@@ -11,7 +11,7 @@ pub fn Booklet.puzzle(self, picture: Picture) -> Puzzle {
 
 pub fn parse(text: Str) -> Booklet {
   var pieces = List<Piece>(), pictures = List<Picture>(), allows_flips: Bool? = none
-  var piece_names = Set<Text>(), picture_names = Set<Text>()
+  var piece_names = Set<Text>(), picture_names = Set<Text>(), face_up_lines = List<Entry>()
   for entry in entries(text) {
     keyword = entry.words[0]
     match keyword.text {
@@ -19,6 +19,7 @@ pub fn parse(text: Str) -> Booklet {
         if allows_flips is not none { fail keyword.mistake("there's already a line for flips") }
         allows_flips = entry.yes_or_no()
       }
+      "faceup" => face_up_lines.push(entry)
       "piece" => {
         (names, shape) = entry.named_shape(edit piece_names)
         if not shape.is_joined() { fail keyword.mistake("the piece falls into separate parts") }
@@ -31,10 +32,14 @@ pub fn parse(text: Str) -> Booklet {
       }
       "hole" | "part" => fail keyword.mistake("a {keyword.text} has to follow a piece or a picture")
       else => fail keyword.mistake(
-        "expected flips, piece, picture, hole or part, but found {keyword.quoted()}"
+        "expected flips, faceup, piece, picture, hole or part, but found {keyword.quoted()}"
       )
     }
   }
+
+  // These lines are read last, since they may come before the pieces that they name.
+  face_up = Set.of(face_up_lines.flat_map(entry => entry.named_pieces(piece_names)))
+  for edit piece in pieces { piece.is_face_up = face_up.has(piece.name) }
 
   if pieces.is_empty() {
     fail Mistake { line: none, message: "the booklet has no pieces" }
@@ -85,6 +90,18 @@ fn Entry.yes_or_no(self) -> Bool {
     ["no"] => false
     else => fail @words[0].mistake("expected \"flips yes\" or \"flips no\"")
   }
+}
+
+fn Entry.named_pieces(self, known: Set<Text>) -> List<Text> {
+  names = @words[1..]
+  if names.is_empty() { fail @words[0].mistake("faceup needs the name of a piece") }
+  unknown = names.filter(name => not known.has(name.text))
+  if unknown.first() is some(first) {
+    listed = unknown.map(name => name.quoted()).join(" or ")
+    fail first.mistake("the booklet has no piece called {listed}")
+  }
+
+  names.map(name => name.name())
 }
 
 fn Entry.named_shape(self, edit taken: Set<Text>) -> (List<Text>, Shape) {

@@ -25,6 +25,16 @@ test "flips aren't allowed unless the booklet says so" {
   expect not parse(sample.replace("flips yes", each("", "flips no"))).allows_flips
 }
 
+fn face_up_in(text: Str) -> List<Text> {
+  parse(text).pieces.filter(piece => piece.is_face_up).map(piece => piece.name)
+}
+
+test "faceup marks just the pieces that it names, wherever and however often" {
+  expect face_up_in(sample).is_empty()
+  expect face_up_in(each("faceup right\n{sample}", "{sample}\nfaceup right right")) == ["right"]
+  expect face_up_in("faceup ring left\n{sample}\nfaceup ring") == ["left", "ring"]
+}
+
 test "a picture may have the same name as a piece" {
   expect parse("piece a 0,0 1,0 0,1\npicture a 0,0 1,0 0,1").pictures.size == 1
 }
@@ -39,11 +49,19 @@ test "each mistake names its line" {
   for (text, expected) in [
     ("", "0: the booklet has no pieces"),
     (piece[..], "0: the booklet has no pictures"),
-    ("\npeace a", "2: expected flips, piece, picture, hole or part, but found \"peace\""),
-    ("0,0 1,1", "1: expected flips, piece, picture, hole or part, but found \"0,0\""),
+    ("\npeace a", "2: expected flips, faceup, piece, picture, hole or part, but found \"peace\""),
+    ("0,0 1,1", "1: expected flips, faceup, piece, picture, hole or part, but found \"0,0\""),
     ("flips maybe", "1: expected \"flips yes\" or \"flips no\""),
     ("flips no\nflips no", "2: there's already a line for flips"),
     ("flips no\nhole 0,0 1,0 0,1", "2: a hole has to follow a piece or a picture"),
+    ("piece a 0,0 1,0 0,1\nfaceup  # a", "2: faceup needs the name of a piece"),
+    ("faceup a\nfaceup A\npiece a 0,0 1,0 0,1", "2: the booklet has no piece called \"A\""),
+    ("piece a 0,0 1,0 0,1\nfaceup b a c", "2: the booklet has no piece called \"b\" or \"c\""),
+    ("piece a 0,0 1,0 0,1\nfaceup a\n1,1", "3: the booklet has no piece called \"1,1\""),
+    (
+      "piece a 0,0 2,0 0,2\nfaceup a\nhole 0,0 1,0 0,1",
+      "3: a hole has to follow a piece or a picture",
+    ),
     ("piece 0,0 1,0 0,1", "1: a piece needs a name"),
     ("piece a a 0,0 1,0 0,1", "1: there's already a piece called a"),
     ("picture a 0,0 1,0 0,1\npicture a 0,0 2,0 0,2", "2: there's already a picture called a"),

@@ -61,7 +61,8 @@ fn Sheet.add_answer(edit self, puzzle: Puzzle, found: Solution?, outcome: Outcom
 
 pub fn show(book: Booklet, edit sheet: Sheet) -> Answer {
   for index, piece in book.pieces {
-    say("Piece {piece.name}, area {piece.shape.region.area()}")
+    mark = if piece.is_face_up { ", face up" } else { "" }
+    say("Piece {piece.name}, area {piece.shape.region.area()}{mark}")
     sheet.draw(scene.of_piece(index, piece))
     say("")
   }

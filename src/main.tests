@@ -731,3 +731,50 @@ test "a picture that's undecided or impossible can be a repeat" with scenarios {
       """)
   })
 }
+
+const wedge_and_slant = "piece wedge 0,0 2,0 1,1 0,1\npiece slant 0,0 1,0 2,1 1,1"
+
+fn write_strip(face_up: Str) {
+  pieces = "{wedge_and_slant}\npiece tip 0,0 1,0 0,1"
+  write_file("book", "flips yes\n{pieces}\nfaceup {face_up}\npicture strip {rectangle(3, 1)}")
+}
+
+test "show says which pieces are face up, whatever the rule on flips" with scenarios {
+  with_tool(() => {
+    write_strip(face_up: "slant")
+    expect run_command(each("show book", "show book --flips no")) == prints(0, """
+      Piece wedge, area 1.5
+        0   1   2
+      0 +-------+
+        |A A A/
+      1 +---+
+
+      Piece slant, area 1, face up
+        0   1   2
+      0 +---+
+          \\B B\\
+      1     +---+
+
+      Piece tip, area 0.5
+        0   1
+      0 +---+
+        |C/
+      1 +
+
+      Picture strip, area 3
+        0   1   2   3
+      0 +-----------+
+        |. . . . . .|
+      1 +-----------+
+
+      """)
+  })
+}
+
+test "only a piece can be face up" with scenarios {
+  with_tool(() => {
+    write_strip(face_up: "slant strip")
+    expect run_command("verify book")
+      == refuses("book:5: the booklet has no piece called \"strip\"")
+  })
+}

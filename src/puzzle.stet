@@ -3,7 +3,9 @@ import ./grid { Edge, Point, Pose }
 import ./region { Area }
 import ./shape { Shape }
 
-pub data Piece { name: Text, shape: Shape }
+// A piece that's face up is never flipped, even if flips are allowed.
+pub data Piece { name: Text, shape: Shape, is_face_up: Bool = false }
+
 pub data Picture { name: Text, shape: Shape }
 pub data Puzzle { pieces: List<Piece>, allows_flips: Bool, picture: Picture }
 
