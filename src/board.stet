@@ -64,7 +64,8 @@ fn Board.moves_into(
     if left[tip.kind] == 0 or tip.width > angle.width { continue }
     shift = spot.minus(tip.spot)
     if not @has_room_for(stock.stamps[tip.stamp], shift) { continue }
-    moves.push(Move { stamp: tip.stamp, shift })
+    if tip.yields_to is some(twin) and left[twin] > 0 { continue }
+    moves.push(Move { stamp: tip.stamp, kind: tip.kind, shift })
     if moves.size == fewer_than { return none }
   }
 

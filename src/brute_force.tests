@@ -10,7 +10,13 @@ pub type Cells = List<(Int, Int)>
 // The triangles that each piece covers, with nothing to say which piece is which.
 pub type Partition = List<Cells>
 
-pub data Sample { booklet: Text, pieces: List<Cells>, silhouette: Cells, allows_flips: Bool }
+pub data Sample {
+  booklet: Text,
+  pieces: List<Cells>,
+  silhouette: Cells,
+  allows_flips: Bool,
+  face_up: List<Int> = [],
+}
 
 // Several have the same area, and some are the same piece, or its mirror image, drawn another way.
 const catalog: List<Text> = [
@@ -74,17 +80,24 @@ fn positions(piece: Cells, allows_flips: Bool, target: (Int, Int)) -> List<Cells
   found
 }
 
-// Returns every way to fill `free`. The set drops those that only swap identical pieces.
-pub fn partitions(pieces: List<Cells>, free: Cells, allows_flips: Bool) -> Set<Partition> {
+// Returns every way to fill the silhouette under this rule on flips.
+pub fn Sample.partitions(self, allows_flips: Bool) -> Set<Partition> {
+  pieces = List.filled_by(@pieces.size, at => (@pieces[at], allows_flips and not @face_up.has(at)))
+  fillings(pieces, @silhouette)
+}
+
+// Each piece comes with whether it may be flipped. The set drops the ways that only swap identical
+// pieces.
+fn fillings(pieces: List<(Cells, Bool)>, free: Cells) -> Set<Partition> {
   var found = Set<Partition>()
   if pieces.is_empty() and free.is_empty() { found.add([]) }
   target = free.first() else return found
-  for at, piece in pieces {
+  for at, (piece, may_flip) in pieces {
     var others = copy pieces
     _ = others.remove(at)
-    for cells in positions(piece, allows_flips, target) {
+    for cells in positions(piece, may_flip, target) {
       if not cells.all(cell => free.has(cell)) { continue }
-      for rest in partitions(others, free.filter(cell => not cells.has(cell)), allows_flips) {
+      for rest in fillings(others, free.filter(cell => not cells.has(cell))) {
         found.add((rest + [cells]).sorted())
       }
     }
@@ -93,13 +106,26 @@ pub fn partitions(pieces: List<Cells>, free: Cells, allows_flips: Bool) -> Set<P
   found
 }
 
+pub fn sample(seed: Int) -> Sample { pile(seed, List.filled_by(shapes.size, at => at), 0.5) }
+
+// Most of its pieces are slants and wedges of either hand, and some of their twins are face up.
+pub fn marked_sample(seed: Int) -> Sample { pile(seed, [4, 5, 0, 6, 7, 4, 1], 0.8).marked(seed) }
+
+// Makes about half of the pieces face up.
+pub fn Sample.marked(self, seed: Int) -> Sample {
+  var rng = random.new(~seed)
+  face_up = List.filled_by(@pieces.size, at => at).filter(_ => rng.chance(0.5))
+  Sample { ..self, face_up, booklet: @booklet + face_up.map(at => "\nfaceup p{at}").join("") }
+}
+
 // Piles up random pieces to make a silhouette, which often has holes, necks and parts that only
 // meet at a point. Then it may swap a piece or forbid flips, which often makes it impossible.
-pub fn sample(seed: Int) -> Sample {
+// `kinds` are places in the catalog.
+fn pile(seed: Int, kinds: [Int], chance_of_flips: F64) -> Sample {
   var rng = random.new(seed), chosen = List<Int>(), silhouette = Cells()
   for _ in 0..rng.between(2, 7) {
-    // Small pieces and repeats are favored, as they make for more solutions.
-    fresh = min(rng.below(shapes.size), rng.below(shapes.size))
+    // Repeats and the first kinds, which are small, are favored, as they make for more solutions.
+    fresh = kinds[min(rng.below(kinds.size), rng.below(kinds.size))]
     kind = if not chosen.is_empty() and rng.chance(0.3) { chosen[0] } else { fresh }
     var room = List<Cells>()
     for spot in model.triangles(0, 3) {
@@ -114,14 +140,14 @@ pub fn sample(seed: Int) -> Sample {
     silhouette.extend(tightest)
   }
 
-  if chosen.is_empty() { return sample(seed + 1) }
+  if chosen.is_empty() { return pile(seed + 1, kinds, chance_of_flips) }
   if rng.chance(0.4) {
     alike =
       List.filled_by(shapes.size, at => at).filter(at => shapes[at].size == shapes[chosen[0]].size)
     chosen[0] = alike[rng.below(alike.size)]
   }
 
-  allows_flips = rng.chance(0.5)
+  allows_flips = rng.chance(chance_of_flips)
   var booklet = if allows_flips { "flips yes\n" } else { "flips no\n" }
   for at, kind in chosen { booklet.add("piece p{at} {catalog[kind]}\n") }
   booklet.add("picture pile {halves(silhouette).join("\npart ")}")

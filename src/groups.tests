@@ -64,8 +64,7 @@ fn either_sample(seed: Int) -> Sample {
 }
 
 // Returns the number of distinct solutions, and the number in all.
-fn compare_with_brute_force(seed: Int) -> (Int, Int) {
-  sample = either_sample(seed)
+fn compare_with_brute_force(sample: Sample) -> (Int, Int) {
   (all, plain) = solutions(sample, Limits {})
   (distinct, outcome) = solutions(sample, Limits { is_distinct: true })
   for each in all {
@@ -79,11 +78,15 @@ fn compare_with_brute_force(seed: Int) -> (Int, Int) {
 }
 
 test "every solution is alike to just one that's distinct, the first of its group" (seed: u32) {
-  _ = compare_with_brute_force(seed)
+  _ = compare_with_brute_force(either_sample(seed))
+}
+
+test "that's so too if a face-up piece rules out some of a group" (seed: u32) {
+  _ = compare_with_brute_force(brute_force.symmetrical_sample(seed).marked(seed))
 }
 
 test "the random puzzles include some whose count can't be found by dividing" {
-  counts = List.filled_by(60, seed => compare_with_brute_force(seed))
+  counts = List.filled_by(60, seed => compare_with_brute_force(either_sample(seed)))
   expect counts.count(((distinct, all)) => distinct > 0 and all % distinct != 0) >= 5
 }
 

@@ -52,7 +52,7 @@ test "a stopped search isn't taken as a reason to take back more" {
 test "following the hints solves any puzzle that can be solved" (seed: u32) {
   sample = brute_force.sample(seed)
   puzzle = puzzle_of(sample.booklet)
-  if brute_force.partitions(sample.pieces, sample.silhouette, sample.allows_flips).is_empty() {
+  if sample.partitions(sample.allows_flips).is_empty() {
     expect advise(puzzle, [], none) is :no_solution(outcome) and outcome.verdict() == :impossible
     return
   }
@@ -93,7 +93,7 @@ fn compare_with_brute_force(seed: Int, right: Size, guesses: Int) -> Advice {
   }
 
   add_guesses(puzzle, seed, guesses, edit placed)
-  all = brute_force.partitions(sample.pieces, sample.silhouette, sample.allows_flips).keys()
+  all = sample.partitions(sample.allows_flips).keys()
   advice = advise(puzzle, placed, none)
   match advice {
     :solved => expect placed.size == puzzle.pieces.size and can_finish(puzzle, placed, all)

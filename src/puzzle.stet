@@ -23,6 +23,10 @@ pub fn Puzzle.area_of_pieces(self) -> Area {
   Area { square_spots }
 }
 
+pub fn Puzzle.may_flip(self, piece: Size) -> Bool {
+  @allows_flips and not @pieces[piece].is_face_up
+}
+
 pub fn Puzzle.permits(self, pose: Pose) -> Bool { @allows_flips or not pose.is_flipped }
 
 // Returns how many times each piece is placed.

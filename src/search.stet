@@ -106,7 +106,7 @@ pub fn run<E>(
       }
 
       had_moves = true
-      left[stock.stamps[last.move.stamp].kind] += 1
+      left[last.move.kind] += 1
       board.lift(take last.undo)
       untried = take last.untried
 
@@ -130,11 +130,10 @@ pub fn run<E>(
     }
 
     move = untried.remove(0)
-    stamp = stock.stamps[move.stamp]
-    left[stamp.kind] -= 1
+    left[move.kind] -= 1
     choices.push(Choice {
       move,
-      undo: board.place(stamp, move.shift),
+      undo: board.place(stock.stamps[move.stamp], move.shift),
       untried,
       found_before: found,
       steps_before: steps,

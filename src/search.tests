@@ -1,4 +1,4 @@
-import ./brute_force { Partition }
+import ./brute_force { Partition, Sample }
 import ./samples { copies, puzzle_of, rectangle, tangram }
 
 fn search(text: Str, limits: Limits = Limits {}) -> Outcome {
@@ -89,21 +89,23 @@ test "large pieces are no harder than small ones" {
 }
 
 // Returns how many solutions there are.
-fn compare_with_brute_force(seed: Int) -> Int {
-  sample = brute_force.sample(seed)
+fn compare_with_brute_force(sample: Sample) -> Int {
   var found = List<Partition>()
   outcome = run(puzzle_of(sample.booklet), [], Limits {}, solution => {
+    expect not solution.placements.any(
+      each => each.pose.is_flipped and sample.face_up.has(each.piece)
+    )
     found.push(solution.edges.map(edges => brute_force.cells_of(edges)).sorted())
   })
 
-  expected = brute_force.partitions(sample.pieces, sample.silhouette, sample.allows_flips)
+  expected = sample.partitions(sample.allows_flips)
   expect found.sorted() == expected.keys().sorted()
   expect outcome.found == expected.size and outcome.ending == :finished
   expected.size
 }
 
 test "the search finds just what brute force does, and each solution once" (seed: u32) {
-  _ = compare_with_brute_force(seed)
+  _ = compare_with_brute_force(brute_force.sample(seed))
 }
 
 // Returns each solution that the search finds, in order.
@@ -139,13 +141,43 @@ test "a search from pieces that are down finds each solution that has them" (see
     solution.placements.map(each => brute_force.placed(sample.pieces[each.piece], each)).sorted()
   })
 
-  all = brute_force.partitions(sample.pieces, sample.silhouette, sample.allows_flips).keys()
+  all = sample.partitions(sample.allows_flips).keys()
   expect found.sorted() == all.filter(each => covered.all(cells => each.has(cells))).sorted()
 }
 
 test "the random puzzles include impossible ones, and ones with one solution or many" {
-  counts = List.filled_by(60, seed => compare_with_brute_force(seed))
+  counts = List.filled_by(60, seed => compare_with_brute_force(brute_force.sample(seed)))
   expect counts.count(found => found == 0) >= 5
   expect counts.count(found => found == 1) >= 5
   expect counts.count(found => found > 4) >= 5
+}
+
+test "a face-up piece and its twin are identical, though only one can be flipped" {
+  (left, right) = ("0,0 1,0 2,1 1,1", "1,0 2,0 1,1 0,1")
+  twins = "flips yes\npiece a b {left}\nfaceup {each("a", "b")}"
+  expect count("{twins}\npicture lefts {left}\npart 0,2 1,2 2,3 1,3") == 1
+  expect count("{twins}\npicture left-first {left}\npart 1,2 2,2 1,3 0,3") == 1
+  expect count("{twins}\npicture right-first {right}\npart 0,2 1,2 2,3 1,3") == 1
+  expect count("{twins}\npicture rights {right}\npart 1,2 2,2 1,3 0,3") == 0
+}
+
+test "marking a piece that's its own mirror image changes no solution" {
+  booklet = "flips yes\n{tangram}\npicture square {rectangle(4, 4)}"
+  expect solutions(puzzle_of("{booklet}\nfaceup large2 small1 diamond"), [], Limits {})
+    == solutions(puzzle_of(booklet), [], Limits {})
+}
+
+test "with face-up pieces too, the search finds just what brute force does" (seed: u32) {
+  _ = compare_with_brute_force(brute_force.marked_sample(seed))
+}
+
+test "the random marks include some that rule out a few of the solutions, and some all" {
+  counts = List.filled_by(100, seed => {
+    marked = brute_force.marked_sample(seed)
+    unmarked = Sample { ..marked, face_up: [] }
+    (compare_with_brute_force(marked), unmarked.partitions(marked.allows_flips).size)
+  })
+
+  expect counts.count(((kept, all)) => 0 < kept < all) >= 5
+  expect counts.count(((kept, all)) => 0 == kept < all) >= 5
 }

@@ -1,5 +1,8 @@
 // The pieces as the search sees them. Identical ones are one kind, and poses that look the same are
 // one stamp, so the search never tries the same thing twice.
+//
+// A face-up piece has only half the stamps of a twin that can be flipped, unless it's its own
+// mirror image. The two are then different kinds, which share those stamps.
 import ./boundary { Corner }
 import ./grid { Point, Pose }
 import ./octagon { Octagon }
@@ -8,13 +11,16 @@ import ./puzzle { Placement, Puzzle }
 import ./region { Spot }
 import ./shape { Shape }
 
-// A kind of piece in one pose, with the top left corner of its frame at 0,0.
-pub data Stamp { kind: Size, corners: List<Corner>, parts: List<Octagon>, hull: Octagon }
+// A shape in one pose, with the top left corner of its frame at 0,0.
+pub data Stamp { corners: List<Corner>, parts: List<Octagon>, hull: Octagon }
 
 // One of a stamp's convex angles, which could go in a corner that's at least as wide.
-pub data Tip { stamp: Size, kind: Size, spot: Spot, width: Int }
+//
+// It isn't used while a piece of the face-up kind `yields_to` is left, as that would only swap the
+// two. No solution is lost, since the twin that's saved can go wherever the face-up one could.
+pub data Tip { stamp: Size, kind: Size, yields_to: Size?, spot: Spot, width: Int }
 
-pub data Move { stamp: Size, shift: Spot }
+pub data Move { stamp: Size, kind: Size, shift: Spot }
 
 // Identical pieces may be drawn differently, so each has its own pose for each of the kind's
 // stamps.
@@ -29,45 +35,48 @@ pub type Stock {
 
 // `pieces` are indexes into the puzzle's.
 pub fn Stock.new(puzzle: Puzzle, pieces: [Size]) -> Stock {
-  var stock = Stock {}, stamp_with = Map<List<Corner>, Size>()
+  var stock = Stock {}, stamp_with = Map<List<Corner>, Size>(), kind_with = Map<List<Size>, Size>()
   for piece in pieces.sorted_by(each => -puzzle.pieces[each].shape.region.area().square_spots) {
-    var poses = Map<Size, Pose>(), kind = stock.kinds.size
-    for pose in grid.poses(puzzle.allows_flips) {
-      stamp = stamp_of(puzzle.pieces[piece].shape, pose, kind)
+    var poses = Map<Size, Pose>()
+    for pose in grid.poses(puzzle.may_flip(piece)) {
+      stamp = stamp_of(puzzle.pieces[piece].shape, pose)
       index = stamp_with.get_or_insert(stamp.corners, stock.stamps.size)
-      if index == stock.stamps.size { stock.add(stamp) }
-      kind = stock.stamps[index].kind
+      if index == stock.stamps.size { stock.stamps.push(stamp) }
       if not poses.has(index) { poses[index] = pose }
     }
 
+    kind = kind_with.get_or_insert(poses.keys().sorted(), stock.kinds.size)
     if kind == stock.kinds.size { stock.kinds.push([]) }
     stock.kinds[kind].push(Member { piece, poses })
+  }
+
+  // Of two kinds that share a stamp, the face-up one has fewer stamps.
+  var owners = List.filled(stock.stamps.size, List<Size>())
+  for stamps in kind_with.keys().sorted_by(each => each.size) {
+    for stamp in stamps { owners[stamp].push(kind_with[stamps]) }
+  }
+
+  for stamp, kinds in owners {
+    for rank, kind in kinds { stock.add_tips(stamp, kind, yields_to: kinds.get(rank - 1)) }
   }
 
   stock
 }
 
-fn stamp_of(shape: Shape, pose: Pose, kind: Size) -> Stamp {
+fn stamp_of(shape: Shape, pose: Pose) -> Stamp {
   area = overlay.enclosed(shape.placed(pose, Point { x: 0, y: 0 }))
   corners = boundary.corners(area)
   hull = Octagon.around(corners.map(corner => corner.spot))
-  Stamp { kind, corners, parts: boundary.octagons(area), hull }
+  Stamp { corners, parts: boundary.octagons(area), hull }
 }
 
-fn Stock.add(edit self, take stamp: Stamp) {
-  for Corner { spot, sectors } in stamp.corners {
+fn Stock.add_tips(edit self, stamp: Size, kind: Size, yields_to: Size?) {
+  for Corner { spot, sectors } in @stamps[stamp].corners {
     for angle in sectors.angles() {
       if not angle.is_convex() { continue }
-      @tips[angle.start].push(Tip {
-        stamp: @stamps.size,
-        kind: stamp.kind,
-        spot,
-        width: angle.width,
-      })
+      @tips[angle.start].push(Tip { stamp, kind, yields_to, spot, width: angle.width })
     }
   }
-
-  @stamps.push(stamp)
 }
 
 // Returns how many pieces there are of each kind.
@@ -77,9 +86,8 @@ pub fn Stock.counts(self) -> List<Int> { @kinds.map(members => members.size) }
 pub fn Stock.placements(self, moves: [Move]) -> List<Placement> {
   var used = List.filled(@kinds.size, 0)
   moves.map(move => {
-    kind = @stamps[move.stamp].kind
-    member = @kinds[kind][used[kind]]
-    used[kind] += 1
+    member = @kinds[move.kind][used[move.kind]]
+    used[move.kind] += 1
     pose = member.poses.get(move.stamp) else panic("a kind's pieces all have its stamps")
     Placement { piece: member.piece, pose, at: move.shift.point() }
   })

@@ -1,10 +1,9 @@
-import ./brute_force
+import ./brute_force { Sample }
 import ./samples { puzzle_of }
 
-fn remark_by_brute_force(seed: Int) -> Remark? {
-  sample = brute_force.sample(seed)
-  with_flips = brute_force.partitions(sample.pieces, sample.silhouette, true)
-  without = brute_force.partitions(sample.pieces, sample.silhouette, false)
+fn remark_by_brute_force(sample: Sample) -> Remark? {
+  with_flips = sample.partitions(true)
+  without = sample.partitions(false)
   if with_flips.is_empty() or not without.is_empty() { return none }
   if sample.allows_flips { :needs_a_flip } else { :flip_would_solve }
 }
@@ -14,11 +13,16 @@ fn examine_sample(seed: Int, wanted: Int? = none, max_steps: Int? = none) -> Fin
 }
 
 test "the remark on flips is what brute force finds" (seed: u32) {
-  expect examine_sample(seed).remark == remark_by_brute_force(seed)
+  expect examine_sample(seed).remark == remark_by_brute_force(brute_force.sample(seed))
+}
+
+test "with face-up pieces, it's about flipping the others" (seed: u32) {
+  sample = brute_force.marked_sample(seed)
+  expect examine(puzzle_of(sample.booklet), none, none).remark == remark_by_brute_force(sample)
 }
 
 test "the random puzzles include both remarks" {
-  remarks = List.filled_by(60, seed => remark_by_brute_force(seed))
+  remarks = List.filled_by(60, seed => remark_by_brute_force(brute_force.sample(seed)))
   expect remarks == List.filled_by(60, seed => examine_sample(seed).remark)
   expect remarks.has(:needs_a_flip) and remarks.has(:flip_would_solve)
 }
