@@ -86,6 +86,25 @@ pub fn Sample.partitions(self, allows_flips: Bool) -> Set<Partition> {
   fillings(pieces, @silhouette)
 }
 
+// Returns whether the moves break no rule, and the other pieces can fill what's left.
+pub fn Sample.can_finish(self, moves: [Placement]) -> Bool {
+  var rest = List<(Cells, Bool)>(), free = copy @silhouette
+  for at, piece in @pieces {
+    may_flip = @allows_flips and not @face_up.has(at)
+    match moves.filter(move => move.piece == at) {
+      [] => rest.push((piece, may_flip))
+      [move] if may_flip or not move.pose.is_flipped => {
+        cells = placed(piece, move)
+        if not cells.all(cell => free.has(cell)) { return false }
+        free.retain(cell => not cells.has(cell))
+      }
+      else => return false
+    }
+  }
+
+  not fillings(rest, free).is_empty()
+}
+
 // Each piece comes with whether it may be flipped. The set drops the ways that only swap identical
 // pieces.
 fn fillings(pieces: List<(Cells, Bool)>, free: Cells) -> Set<Partition> {

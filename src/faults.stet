@@ -35,7 +35,7 @@ fn faults_of_use(puzzle: Puzzle, placements: [Placement]) -> List<Fault> {
   }
 
   for each in placements {
-    if not puzzle.permits(each.pose) { faults.push(:flipped(each.piece)) }
+    if not puzzle.permits(each) { faults.push(:flipped(each.piece)) }
   }
 
   faults
@@ -88,6 +88,8 @@ pub fn Fault.explain(self, puzzle: Puzzle) -> Text {
   match self {
     :unused(piece) => "Not placed: {names(puzzle, [piece])}"
     :repeated(piece, times) => "Placed {times} times: {names(puzzle, [piece])}"
+    :flipped(piece) if puzzle.allows_flips =>
+      "Flipped, though it has to stay face up: {names(puzzle, [piece])}"
     :flipped(piece) => "Flipped, though flips aren't allowed: {names(puzzle, [piece])}"
     :overlap(pieces, at) => "Overlap of {names(puzzle, pieces)}: {extent(at)}"
     :outside(pieces, at) => "Outside the silhouette, under {names(puzzle, pieces)}: {extent(at)}"

@@ -37,6 +37,14 @@ test "an exact cover can still misuse the pieces" {
     == ["Placed 2 times: a", "Not placed: b", "Flipped, though flips aren't allowed: a"]
 }
 
+test "a face-up piece's flip has its own fault only where flips are allowed" {
+  both = "a flip turn 270 at 0,0\nb flip turn 90 at 0,0"
+  expect explained("{halves}\nfaceup b\nflips yes", both)
+    == ["Flipped, though it has to stay face up: b"]
+  expect explained("{halves}\nfaceup b", both)
+    == ["Flipped, though flips aren't allowed: a", "Flipped, though flips aren't allowed: b"]
+}
+
 test "a piece is reported once, however often it's repeated" {
   expect explained(halves, "a at 0,0\na at 0,0\na at 0,0\nb turn 180 at 0,0")
     == ["Placed 3 times: a", "Overlap of a and a and a: area 0.5, with corners 0,0 1,0 0,1"]

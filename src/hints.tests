@@ -1,6 +1,6 @@
 import random
 import ./arrangement
-import ./brute_force
+import ./brute_force { Sample }
 import ./grid { Point, Pose }
 import ./model { Small }
 import ./samples { copies, puzzle_of, rectangle, tangram }
@@ -32,6 +32,15 @@ test "a dead end can come after many right moves" {
   puzzle = puzzle_of("{copies(8, "d", rectangle(2, 1))}picture p {rectangle(4, 4)}")
   moves = "d0 at 0,0\nd1 at 0,1\nd2 at 0,2\nd3 at 1,3\nd4 at 2,0"
   expect advise(puzzle, arrangement.parse(puzzle, moves), none) is :dead_end(some(3))
+}
+
+test "a piece can't take the only place that its face-up twin has" {
+  pair = "0,0 1,0 2,1 1,1\npart 1,2 2,2 1,3 0,3"
+  puzzle = puzzle_of("flips yes\npiece a b 0,0 1,0 2,1 1,1\nfaceup b\npicture p {pair}")
+  expect advise(puzzle, arrangement.parse(puzzle, "a at 0,0"), none) is :dead_end(some(0))
+  expect advise(puzzle, [], none) is :place(_, next)
+    and arrangement.line_for(puzzle, next) == "b at 0,0"
+  expect advise(puzzle, arrangement.parse(puzzle, "b flip at 0,2"), none) is :mend([:flipped(1)])
 }
 
 test "a piece that plugs a neck in the wrong place is soon found out" {
@@ -84,8 +93,7 @@ fn add_guesses(puzzle: Puzzle, seed: Int, count: Int, edit placed: List<Placemen
 
 // The player makes `right` moves from a solution, if there is one, and then guesses. Returns the
 // advice with no limit, after trying every limit that's low enough to stop a search.
-fn compare_with_brute_force(seed: Int, right: Size, guesses: Int) -> Advice {
-  sample = brute_force.sample(seed)
+fn compare_with_brute_force(sample: Sample, seed: Int, right: Size, guesses: Int) -> Advice {
   puzzle = puzzle_of(sample.booklet)
   var placed = List<Placement>()
   if search.first(puzzle, [], none).0 is some(whole) {
@@ -93,17 +101,16 @@ fn compare_with_brute_force(seed: Int, right: Size, guesses: Int) -> Advice {
   }
 
   add_guesses(puzzle, seed, guesses, edit placed)
-  all = sample.partitions(sample.allows_flips).keys()
   advice = advise(puzzle, placed, none)
   match advice {
-    :solved => expect placed.size == puzzle.pieces.size and can_finish(puzzle, placed, all)
+    :solved => expect placed.size == puzzle.pieces.size and sample.can_finish(placed)
     :place(corner, next) => {
-      expect can_finish(puzzle, copy placed + [next], all)
+      expect sample.can_finish(copy placed + [next])
       expect fills_corner(sample, puzzle, placed, next, corner)
     }
-    :dead_end(some(keep)) => expect can_finish(puzzle, placed[..keep], all)
-      and not can_finish(puzzle, placed[..keep + 1], all)
-    :no_solution(outcome) => expect all.is_empty() and outcome.verdict() == :impossible
+    :dead_end(some(keep)) =>
+      expect sample.can_finish(placed[..keep]) and not sample.can_finish(placed[..keep + 1])
+    :no_solution(outcome) => expect not sample.can_finish([]) and outcome.verdict() == :impossible
     :mend(_) | :dead_end(none) => panic("the moves were legal, and there was no limit")
   }
 
@@ -112,7 +119,7 @@ fn compare_with_brute_force(seed: Int, right: Size, guesses: Int) -> Advice {
   loop {
     match advise(puzzle, placed, limit) {
       :no_solution(outcome) if outcome.verdict() == :undecided => expect outcome.steps == limit
-      :dead_end(none) => expect not can_finish(puzzle, placed, all)
+      :dead_end(none) => expect not sample.can_finish(placed)
       limited => {
         expect limited == advice
         return advice
@@ -125,17 +132,22 @@ fn compare_with_brute_force(seed: Int, right: Size, guesses: Int) -> Advice {
 
 test "advice on a player's own moves agrees with brute force" (seed: u32) {
   set_time_limit(120s)
-  _ = compare_with_brute_force(seed, right: 0, guesses: 2)
+  _ = compare_with_brute_force(brute_force.sample(seed), seed, right: 0, guesses: 2)
 }
 
 test "so does advice after some right moves" (seed: u32, right: Small, guesses: Small) {
   set_time_limit(120s)
-  _ = compare_with_brute_force(seed, right, guesses)
+  _ = compare_with_brute_force(brute_force.sample(seed), seed, right, guesses)
+}
+
+test "so does advice with face-up pieces" (seed: u32, right: Small, guesses: Small) {
+  set_time_limit(120s)
+  _ = compare_with_brute_force(brute_force.marked_sample(seed), seed, right, guesses)
 }
 
 // Returns whether the piece covers part of an angle of what's free, and that angle is convex.
 fn fills_corner(
-  sample: brute_force.Sample,
+  sample: Sample,
   puzzle: Puzzle,
   placed: [Placement],
   next: Placement,
@@ -155,9 +167,4 @@ fn fills_corner(
   }
 
   false
-}
-
-fn can_finish(puzzle: Puzzle, placed: [Placement], all: [brute_force.Partition]) -> Bool {
-  covered = placed.map(each => brute_force.cells_of(puzzle.edges_of(each)))
-  all.any(partition => covered.all(cells => partition.has(cells)))
 }

@@ -778,3 +778,26 @@ test "only a piece can be face up" with scenarios {
       == refuses("book:5: the booklet has no piece called \"strip\"")
   })
 }
+
+test "check and hint refuse a flip of a face-up piece" with scenarios {
+  with_tool(() => {
+    write_strip(face_up: "slant")
+    write_file("mine", "wedge at 0,0\nslant flip at 1,0\ntip turn 180 at 2,0\n")
+    explained = """
+        0   1   2   3
+      0 +-------+---+
+        |A A A/B B/C|
+      1 +---+---+---+
+      Key: . is a gap, # is an overlap, and ! is outside the silhouette.
+      wedge at 0,0         # A
+      slant flip at 1,0    # B
+      tip turn 180 at 2,0  # C
+
+      Flipped, though it has to stay face up: slant
+      """
+    expect run_command("check book strip mine")
+      == prints(1, "{explained}\nstrip: not solved, with 1 fault")
+    expect run_command("hint book strip --from mine")
+      == prints(1, "{explained}\nPut that right first.")
+  })
+}

@@ -27,7 +27,9 @@ pub fn Puzzle.may_flip(self, piece: Size) -> Bool {
   @allows_flips and not @pieces[piece].is_face_up
 }
 
-pub fn Puzzle.permits(self, pose: Pose) -> Bool { @allows_flips or not pose.is_flipped }
+pub fn Puzzle.permits(self, placement: Placement) -> Bool {
+  not placement.pose.is_flipped or @may_flip(placement.piece)
+}
 
 // Returns how many times each piece is placed.
 pub fn Puzzle.times_used(self, placements: [Placement]) -> List<Int> {

@@ -28,6 +28,12 @@ pub fn Solution.of(puzzle: Puzzle, placements: [Placement]) -> Solution? {
     every each in placements { not each.pose.is_flipped }
   }
 
+  claim if result is not none {
+    every each in placements {
+      not (each.pose.is_flipped and puzzle.pieces[each.piece].is_face_up)
+    }
+  }
+
   // There's no gap, no overlap and nothing outside: a spot in the silhouette is under one piece,
   // and any other spot is under none.
   claim if result is some(solution) {
@@ -45,7 +51,7 @@ pub fn Solution.of(puzzle: Puzzle, placements: [Placement]) -> Solution? {
 
   if placements.any(each => each.piece >= puzzle.pieces.size) { return none }
   if puzzle.times_used(placements).any(times => times != 1) { return none }
-  if placements.any(each => not puzzle.permits(each.pose)) { return none }
+  if placements.any(each => not puzzle.permits(each)) { return none }
 
   edges = placements.map(each => puzzle.edges_of(each))
   if not exact_cover.adds_up(edges, puzzle.picture.shape.edges) { return none }

@@ -22,6 +22,12 @@ test "a flip is only accepted if flips are allowed" {
   expect Solution.of(halves("no"), placements) is none
 }
 
+test "a face-up piece can't be flipped, even if it's symmetrical, but its twin can" {
+  placements = [put(0, upright), put(1, Pose { is_flipped: true, turn: :quarter })]
+  expect Solution.of(halves("yes\nfaceup a"), placements) is not none
+  expect Solution.of(halves("yes\nfaceup b"), placements) is none
+}
+
 test "a missing, repeated, unknown, overlapping or stray piece is refused" {
   puzzle = halves("no")
   expect Solution.of(puzzle, []) is none
