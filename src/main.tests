@@ -801,3 +801,67 @@ test "check and hint refuse a flip of a face-up piece" with scenarios {
       == prints(1, "{explained}\nPut that right first.")
   })
 }
+
+test "a count and a dead end name the face-up pieces" with scenarios {
+  with_tool(() => {
+    write_file("book", "flips yes\n{tangram}\nfaceup slant\npicture square {rectangle(4, 4)}")
+    scope = "on the grid with quarter turns and flips (face up: slant)"
+    expect run_command("count book square") == prints(0, "square: 4 solutions {scope}")
+    expect run_command("count book square --distinct")
+      == prints(0, "square: 1 distinct solution {scope}")
+
+    write_strip(face_up: "slant")
+    expect run_command("hint book strip --from -", input: "wedge at 0,0\n") == prints(1, """
+      This is a dead end: it can't be finished {scope}.
+      Take back wedge, and it can be finished.
+      """)
+  })
+}
+
+test "face-up pieces are named once each, in the booklet's order" with scenarios {
+  with_tool(() => {
+    book = """
+      faceup slant wedge
+      {wedge_and_slant}
+      piece tip 0,0 1,0 0,1
+      picture strip 0,0 3,0 3,1 0,1
+      faceup slant
+      """
+    impossible =
+      "strip: impossible on the grid with quarter turns and flips (face up: wedge, slant)"
+    expect survey(book, "--flips yes")
+      == prints(1, "{impossible}\nBuilt 0 of 1 picture. Unique: 0. Repeats: 0.")
+
+    command = each("verify book", "solve book strip", "count book strip", "hint book strip")
+    answered = run_command("{command} --flips yes")
+    expect answered.exit_code == 1 and answered.stdout.starts_with("{impossible}. The search")
+  })
+}
+
+test "a survey flips only the other pieces, but a mirror image is still a repeat" with scenarios {
+  with_tool(() => {
+    book = """
+      flips yes
+      {wedge_and_slant}
+      faceup slant
+      picture chisel 0,0 3,0 2,1 0,1
+      picture ramp 0,0 2,0 3,1 0,1
+      picture flag 0,0 2,0 2,1 1,2 1,1 0,1
+      picture tooth 0,0 2,0 2,1 1,1 1,2 0,1
+      """
+    expect survey(book) == prints(1, """
+      chisel: impossible on the grid with quarter turns and flips (face up: slant)
+      ramp: 1 distinct solution (1 in all); needs a flip; repeats chisel
+      flag: 1 distinct solution (1 in all)
+      tooth: impossible on the grid with quarter turns and flips (face up: slant); repeats flag
+      Built 2 of 4 pictures. Unique: 2. Repeats: 2.
+      """)
+    expect survey(book, "--flips no") == prints(1, """
+      chisel: impossible on the grid with quarter turns and no flips
+      ramp: impossible on the grid with quarter turns and no flips; a flip would solve it
+      flag: 1 distinct solution (1 in all)
+      tooth: impossible on the grid with quarter turns and no flips
+      Built 1 of 4 pictures. Unique: 1. Repeats: 0.
+      """)
+  })
+}

@@ -68,7 +68,10 @@ pub fn way_back(puzzle: Puzzle, placed: [Placement], keep: Size?) -> Text {
 
 // The placements that a count, or a claim of impossibility, is about.
 fn scope(puzzle: Puzzle) -> Text {
-  "on the grid with quarter turns and {if puzzle.allows_flips { "flips" } else { "no flips" }}"
+  if not puzzle.allows_flips { return "on the grid with quarter turns and no flips" }
+  face_up = puzzle.pieces.filter(piece => piece.is_face_up).map(piece => piece.name)
+  exception = if face_up.is_empty() { "" } else { " (face up: {face_up.join(", ")})" }
+  "on the grid with quarter turns and flips{exception}"
 }
 
 fn reason(puzzle: Puzzle, outcome: Outcome) -> Text {
