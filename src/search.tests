@@ -181,3 +181,15 @@ test "the random marks include some that rule out a few of the solutions, and so
   expect counts.count(((kept, all)) => 0 < kept < all) >= 5
   expect counts.count(((kept, all)) => 0 == kept < all) >= 5
 }
+
+test "marking some twins leaves just the solutions that have enough of them unflipped" {
+  booklet = "flips yes\n{copies(12, "l", "0,0 3,0 3,1 1,1 1,2 0,2")}picture p {rectangle(8, 6)}"
+  all = solutions(puzzle_of(booklet), [], Limits {}).0
+  marks = each(1, 6, 9, 12)
+  expected = all.count(one => one.placements.count(each => not each.pose.is_flipped) >= marks)
+  outcome = search(booklet + List.filled_by(marks, at => "\nfaceup l{11 - at}").join(""))
+  expect outcome.found == expected and outcome.ending == :finished
+
+  // With twins of both kinds, it goes on long enough to remember dead ends and look for misfits.
+  if marks < 12 { expect outcome.steps > steps_per_survey }
+}

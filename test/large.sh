@@ -19,6 +19,17 @@ solve_and_check() {
 } > many
 solve_and_check many 'at least 2 distinct solutions'
 
+# 20,000 slants, of which half are face up. The picture needs all of the others flipped.
+{
+  echo 'flips yes'
+  seq -f 'faceup %g' 2 2 20000
+  echo "piece $(seq -s ' ' 20000) 0,0 1,0 2,1 1,1"
+  echo 'picture p 0,0 100,0 200,100 100,200 0,200 100,100'
+} > marked
+solve_and_check marked '1 distinct solution (1 in all); needs a flip'
+test "$(grep -c '^[0-9]*[13579] flip' solution)" = 10000
+test "$(grep -c ' flip' solution)" = 10000
+
 # 900 holes, with a neck between each and the next.
 {
   echo "piece $(seq -s ' ' 2821) 0,0 1,0 1,1 0,1"
