@@ -23,7 +23,7 @@
 - A coordinate beyond 100,000,000 either way is refused, so that the arithmetic stays exact. Nothing else has a limit.
 - A booklet is taken to have under twenty pieces. More are accepted, but a search may then not end in minutes, even for a picture that can be built.
 - Pieces are identical if a permitted move turns one into the other, whatever their names and however they're drawn. So mirror images are identical only if one of them may be flipped.
-- Where either a face-up piece or an unmarked one could go, a solution or a hint uses the face-up one first, unless their shape is its own mirror image.
+- A solution or a hint uses a face-up piece before an identical one that may be flipped, unless their shape is its own mirror image.
 - A hint takes the pieces that are down by their names. So an unmarked piece that lies where its face-up twin has to go is a dead end.
 - Without flips, `check` refuses any `flip`, even of a symmetrical piece.
 - An outline may touch itself, but not cross itself. A spur with no width is ignored, wherever it goes. A hole has to be inside the shape as it stands after the lines above, and a part outside it. Either may touch the edge.
