@@ -28,7 +28,7 @@ solve_and_check many 'at least 2 distinct solutions'
 } > marked
 solve_and_check marked '1 distinct solution (1 in all); needs a flip'
 test "$(grep -c '^[0-9]*[13579] flip' solution)" = 10000
-test "$(grep -c ' flip' solution)" = 10000
+test "$(grep -c '^[0-9]* flip' solution)" = 10000
 
 # 900 holes, with a neck between each and the next.
 {
