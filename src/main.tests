@@ -155,6 +155,25 @@ test "bad input is refused" with scenarios {
   })
 }
 
+test "a picture that's commented out doesn't hand its hole and part to the one above"
+    with scenarios {
+  with_tool(() => {
+    write_file(
+      "book",
+      """
+        flips yes
+        {tangram}
+        picture hourglass 0,0 6,0 4,2 6,4 0,4 2,2
+        # picture fish 0,2 2,0 4,0 6,2 4,4 2,4
+          hole 2,2 4,0 4,4
+          part 6,2 8,0 8,4
+        """,
+    )
+    expect run_command("verify book")
+      == refuses("book:9: this line can't continue a shape, as the comment on line 8 has ended it")
+  })
+}
+
 test "a reader that goes away ends the tool with 141" with scenarios {
   with_tool(() => {
     process = start_command("verify one")
