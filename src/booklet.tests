@@ -126,3 +126,64 @@ test "a comment that ends with CR doesn't hide the next picture" {
   booklet = parse("piece a 0,0 1,0 0,1\npicture p 0,0 1,0 0,1  # Easy\rpicture q 0,0 2,0 0,2\n")
   expect booklet.pictures.map(picture => picture.name) == ["p", "q"]
 }
+
+table Comment  | text: Str                 | ends_shape: Bool {
+  old_picture  | "# picture x 0,0 1,0 0,1" | true
+  old_piece    | "#piece x 0,0 1,0 0,1"    | true
+  many_signs   | " \t## #\t# picture x"    | true
+  bare         | "# piece"                 | true
+  with_its_own | "# picture# x"            | true
+  pasted_space | "#\u{a0}picture\u{a0}x"   | true
+  longer_word  | "# pictures have holes"   | false
+  punctuated   | "# piece: a note"         | false
+  capital      | "# Picture x"             | false
+  later_word   | "# a piece # picture"     | false
+  old_hole     | "#  hole 0,0 1,0 0,1"     | false
+  only_signs   | "# #"                     | false
+  blank        | " "                       | false
+}
+
+type Typed = piece | picture | hole | part | corners | comment(Comment)
+
+// A comment at the end of a line ends nothing, whatever it says.
+type Typing = List<(Typed, Comment)> where it.size <= 12
+
+test "a shape has just the lines that were typed for it, or else they're refused" (typing: Typing) {
+  var text = "piece a 0,0 1,0 0,1\npicture first 0,0 20,0 20,2 0,2\n", last_corner = "0,2"
+  var areas: Map<Text, Int> = Map.of_pairs([("a", 8), ("first", 640)])
+  var name = "first", is_ended = false, refused_at: Int? = none
+  for at, (typed, note) in typing {
+    if typed is :comment(comment) {
+      text.add("{comment.text}\n")
+      if comment.ends_shape { is_ended = true }
+      continue
+    }
+
+    if typed is :piece | :picture {
+      (name, is_ended, last_corner) = ("s{at}", false, "0,2")
+      text.add("{typed} {name} 0,0 20,0 20,2")
+      areas[name] = 640
+    } else if is_ended and refused_at is none {
+      refused_at = at + 3
+    }
+
+    if typed is :hole | :part {
+      (edge, change) = if typed == :hole { (0, -8) } else { (2, 8) }
+      text.add("{typed} {at},{edge} {at + 1},{edge}")
+      last_corner = "{at},{edge + 1}"
+      areas.get_or_insert(name, 0) += change
+    }
+
+    text.add(" {last_corner} {note.text}\n")
+  }
+
+  if refused_at is some(line) {
+    expect mistake_in(text).starts_with("{line}: this line can't continue a shape")
+    return
+  }
+
+  book = parse(text)
+  shapes = book.pieces.map(each => (each.name, each.shape))
+    + book.pictures.map(each => (each.name, each.shape))
+  expect Map.of(shapes, each => (each.0, Int(each.1.region.area().square_spots))) == areas
+}
