@@ -28,6 +28,7 @@
 - Without flips, `check` refuses any `flip`, even of a symmetrical piece.
 - An outline may touch itself, but not cross itself. A spur with no width is ignored, wherever it goes. A hole has to be inside the shape as it stands after the lines above, and a part outside it. Either may touch the edge.
 - A line, and any comment on it, ends at any of Unicode's line breaks, including a lone CR.
+- A comment's first word ends at any of Unicode's spaces, or at another `#`. `Picture`, `pictures` and `picture:` are other words, so they end no shape.
 - The message for a bad `faceup` line gives each of its names that isn't a piece's.
 - In an arrangement, an unknown piece is bad input. A missing or repeated one is a fault.
 - Each gap, overlap and stretch outside the silhouette is reported as one connected area with the same pieces on it. Its corners can be in the middle of a square.

@@ -12,6 +12,7 @@ pub fn Booklet.puzzle(self, picture: Picture) -> Puzzle {
 pub fn parse(text: Str) -> Booklet {
   var pieces = List<Piece>(), pictures = List<Picture>(), allows_flips: Bool? = none
   var piece_names = Set<Text>(), picture_names = Set<Text>(), face_up_lines = List<Entry>()
+  refuse_orphans(text)
   for entry in entries(text) {
     keyword = entry.words[0]
     match keyword.text {
@@ -52,15 +53,37 @@ pub fn parse(text: Str) -> Booklet {
   Booklet { pieces, allows_flips: allows_flips else false, pictures }
 }
 
+// A `piece` or `picture` line that's commented out still ends the shape above. Otherwise the rest
+// of its lines would join that shape.
+fn refuse_orphans(text: Str) {
+  var is_after_shape = false, ended_by: Int? = none
+  for line in lines.read(text) {
+    match line {
+      :comment(first) => if is_after_shape and starts_shape(first) { ended_by = first.line }
+      :words(words) => {
+        first = words[0]
+        if not changes_shape(first) and not first.looks_like_point() {
+          (is_after_shape, ended_by) = (starts_shape(first), none)
+        } else if ended_by is some(number) {
+          fail first.mistake(
+            "this line can't continue a shape, as the comment on line {number} has ended it"
+          )
+        }
+      }
+    }
+  }
+}
+
+fn starts_shape(word: Word) -> Bool { word.text is "piece" | "picture" }
+fn changes_shape(word: Word) -> Bool { word.text is "hole" | "part" }
+
 // A statement, and the `hole` and `part` statements that follow it. Each starts with its keyword.
 data Entry { words: List<Word>, changes: List<List<Word>> = [] }
 
 fn entries(text: Str) -> List<Entry> {
   var found = List<Entry>()
   for words in statements(text) {
-    if words[0].text is "hole" | "part"
-        and found.last() is some(last)
-        and last.words[0].text is "piece" | "picture" {
+    if changes_shape(words[0]) and found.last() is some(last) and starts_shape(last.words[0]) {
       found[found.size - 1].changes.push(words)
     } else {
       found.push(Entry { words })

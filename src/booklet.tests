@@ -62,6 +62,11 @@ test "each mistake names its line" {
       "piece a 0,0 2,0 0,2\nfaceup a\nhole 0,0 1,0 0,1",
       "3: a hole has to follow a piece or a picture",
     ),
+    ("# piece a\nhole 0,0 1,0 0,1", "2: a hole has to follow a piece or a picture"),
+    (
+      "piece a 0,0 1,0\n# piece b\n\n0,1",
+      "4: this line can't continue a shape, as the comment on line 2 has ended it",
+    ),
     ("piece 0,0 1,0 0,1", "1: a piece needs a name"),
     ("piece a a 0,0 1,0 0,1", "1: there's already a piece called a"),
     ("picture a 0,0 1,0 0,1\npicture a 0,0 2,0 0,2", "2: there's already a picture called a"),

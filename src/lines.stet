@@ -8,15 +8,33 @@ pub data Word { text: Str, line: Int }
 // A mistake in a file. It has no line if it's about the file as a whole.
 pub data Mistake { line: Int?, message: Text }
 
-// Returns the words of each line that has any.
-pub fn split(text: Str) -> List<List<Word>> {
-  var lines = List<List<Word>>()
+// A line that's only a comment is known by its first word, after any # signs and spaces.
+pub type Line = words(List<Word>) | comment(first: Word)
+
+// Returns each line that has any words.
+pub fn read(text: Str) -> List<Line> {
+  var lines = List<Line>()
   for index, line in text.lines().flat_map(line => unicode.split_where(line, is_line_break)) {
     words = line.cut('#').0.words().map(word => Word { text: word, line: index + 1 })
-    if not words.is_empty() { lines.push(words) }
+    if not words.is_empty() {
+      lines.push(:words(words))
+    } else if first_in_comment(line) is some(first) {
+      lines.push(:comment(Word { text: first, line: index + 1 }))
+    }
   }
 
   lines
+}
+
+fn first_in_comment(line: Str) -> Str? {
+  unicode
+    .split_where(line, char => char == '#' or char.is_space())
+    .first_where(word => not word.is_empty())
+}
+
+// Returns the words of each line that has any outside a comment.
+pub fn split(text: Str) -> List<List<Word>> {
+  read(text).filter_map(line => if line is :words(words) { words } else { none })
 }
 
 // An editor may show any of these as the end of a line, so a comment has to stop there too.
