@@ -526,6 +526,13 @@ test "a drawing doesn't replace the arrangement that's on standard input" with s
   })
 }
 
+test "a drawing doesn't replace another booklet" with scenarios {
+  with_tool(() => {
+    expect run_command("verify one --svg shapes") == refuses("--svg would overwrite shapes")
+    expect read_file("shapes") == shapes
+  })
+}
+
 test "no command changes an arrangement, however it gets it" (at: Point, has_comment: Bool)
     with scenarios {
   with_tool(() => {

@@ -51,3 +51,18 @@ do
   expect_exit 2 to_full_disk $command < /dev/null
   expect_text err 'standard output'
 done
+
+# A drawing doesn't replace a file that's piped in.
+piped() { file=$1; shift; cat "$file" | "$PROGRAM" "$@" /dev/stdin --svg "$file"; }
+echo 'large1 at 0,0' > mine.txt
+for command in \
+  'tangram.txt verify' \
+  'mine.txt check tangram.txt square' \
+  'mine.txt hint tangram.txt square --from'
+do
+  expect_exit 2 piped $command
+  expect_text err "--svg would overwrite ${command%% *}"
+  test ! -s out
+done
+cmp tangram.txt "$examples/tangram.txt"
+expect_text mine.txt 'large1 at 0,0'
