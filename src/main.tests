@@ -553,6 +553,44 @@ test "no command changes an arrangement, however it gets it" (at: Point, has_com
   })
 }
 
+type Start = nothing | part_of_tag | tag | late_tag | booklet | arrangement
+
+test "a drawing replaces a file just if it's empty or a drawing" (start: Start, rest: List<u8>)
+    with scenarios {
+  with_tool(() => {
+    before = concat([
+      match start {
+        :nothing => ""
+        :part_of_tag => "<sv"
+        :tag => "<svg"
+        :late_tag => "# <svg"
+        :booklet => one
+        :arrangement => "half1 at 0,0\n"
+      },
+      rest,
+    ])
+
+    for command in [
+      "show one",
+      "verify one",
+      "survey one",
+      "solve one square",
+      "count one square",
+      "hint one square",
+      "check one square -",
+    ] {
+      write_file("old", before)
+      answered = run_command("{command} --svg old", input: "")
+      if before.is_empty() or before.starts_with("<svg") {
+        expect answered.exit_code < 2 and read_file("old")?.ends_with("</svg>\n") == true
+      } else {
+        expect answered == refuses("--svg would overwrite old")
+        expect scenarios.read_file_bytes("old") == before
+      }
+    }
+  })
+}
+
 fn survey(book: Str, options: Str = "") -> CommandResult {
   write_file("book", book)
   run_command("survey book {options}".trim())

@@ -66,3 +66,23 @@ do
 done
 cmp tangram.txt "$examples/tangram.txt"
 expect_text mine.txt 'large1 at 0,0'
+
+# Nor one that was empty at the start, and has become an arrangement since.
+expect_exit 2 "$PROGRAM" solve tangram.txt fish --plain --svg out
+expect_text err '--svg would overwrite out'
+"$PROGRAM" check tangram.txt fish out > /dev/null
+
+# A device or a pipe takes a drawing, even if it's a standard stream that leads to a file.
+expect_exit 0 "$PROGRAM" count tangram.txt fish --svg /dev/null
+"$PROGRAM" count tangram.txt fish --svg /dev/stdout | cat > out
+expect_text out '</svg>'
+echo 'earlier' > log
+"$PROGRAM" count tangram.txt fish --svg /dev/stdout >> log
+"$PROGRAM" count tangram.txt fish --svg /dev/stderr 2>> log > /dev/null
+expect_text log 'earlier'
+test "$(grep -c '</svg>' log)" = 2
+mkfifo pipe
+timeout 20 cat pipe > drawn &
+expect_exit 0 "$PROGRAM" count tangram.txt fish --svg pipe
+wait
+expect_text drawn '</svg>'
