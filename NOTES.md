@@ -13,6 +13,7 @@
 6. Every gap and overlap in an arrangement is reported, and none is made up.
 7. Every solution is alike to exactly one of the distinct solutions of a finished search: none is lost, and no two are alike.
 8. An exact count, "unique", "impossible" and "needs a flip" each rest on a finished search.
+9. `--svg` never changes a booklet or an arrangement.
 
 ## Other rules
 - Without `--distinct`, a solution's mirror image, or a turn of it, is a new solution.
@@ -37,4 +38,5 @@
 - `verify` exits with 1 if any picture is impossible, even if others are undecided. `solve` and `count` exit with 3 if they were stopped, even if they had found some solutions.
 - Pieces are lettered in the booklet's order, and the letters repeat after 62.
 - A text drawing that's more than 30 squares wide or high is scaled down, and says so.
-- `--svg` replaces its file, even one that isn't a drawing, but refuses one that the command line names as an input, or that has just the text that came on standard input.
+- `--svg` looks at its file again just before it writes. If something else has been written there since, as by `> FILE`, it's kept, and the command exits with 2 after its answer.
+- `/dev/stdout` and `/dev/stderr` are devices to `--svg`, even when they're redirected to a file. The drawing is added to it.

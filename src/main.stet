@@ -1,5 +1,6 @@
 // The command line, and the files that it names.
 import cli
+import file_details
 import io
 import system
 import ./arrangement
@@ -85,22 +86,11 @@ fn read_puzzle(file: cli.File, name: Str, flips: Flips?) -> Puzzle {
   book.puzzle(picture)
 }
 
-fn read_arrangement(file: cli.FileOrDash, puzzle: Puzzle, svg: cli.File?) -> List<Placement> {
+fn read_arrangement(file: cli.FileOrDash, puzzle: Puzzle) -> List<Placement> {
   text = io.reader_or_stdin(file.path()).read_all().into_text()
     else fail Refusal { message: "{file.text()}: it isn't UTF-8 text" }
 
-  // Standard input has no name to compare, so the file that it came from is known by its text.
-  if file.path() is none and svg is some(drawing) and holds(drawing.path(), text) {
-    fail Refusal { message: "--svg would overwrite {drawing.text()}" }
-  }
-
   arrangement.parse(puzzle, text) catch mistake { fail refusal(file.text(), mistake) }
-}
-
-// An empty file holds nothing, and a pipe or a terminal isn't read.
-fn holds(path: Path, text: Str) -> Bool {
-  stat = io.stat(path) else return false
-  stat.kind == :file and stat.size > 0 and stat.size == text.size and io.read(path) == text.bytes
 }
 
 spec fn obeys(flips: Flips?, allows_flips: Bool) -> Bool {
@@ -135,7 +125,7 @@ fn dispatch(options: Options, edit sheet: Sheet) -> Answer {
     :hint(file, picture, hint) => {
       chosen = read_puzzle(file, picture, flips)
       placed: List<Placement> = if hint.placed is some(so_far) {
-        read_arrangement(so_far, chosen, options.svg)
+        read_arrangement(so_far, chosen)
       } else {
         []
       }
@@ -144,7 +134,7 @@ fn dispatch(options: Options, edit sheet: Sheet) -> Answer {
     }
     :check(file, picture, submitted) => {
       chosen = read_puzzle(file, picture, flips)
-      commands.check(chosen, read_arrangement(submitted, chosen, options.svg), edit sheet)
+      commands.check(chosen, read_arrangement(submitted, chosen), edit sheet)
     }
   }
 }
@@ -159,18 +149,35 @@ fn Command.inputs(self) -> List<cli.File?> {
   }
 }
 
-fn run(options: Options) -> Answer {
-  for input in options.command.inputs() {
-    if input is some(file)
-        and options.svg is some(svg)
-        and io.is_same_file(file.path(), svg.path()) {
+// Fails unless a drawing can be written there without losing anything but another drawing.
+fn refuse_overwrite(svg: cli.File, command: Command) {
+  for input in command.inputs() {
+    if input is some(file) and io.is_same_file(file.path(), svg.path()) {
       fail Refusal { message: "--svg would overwrite {file.text()}" }
     }
   }
 
+  stat = io.stat(svg.path()) else return
+  if stat.kind != :file or stat.size == 0 or is_stream(svg.path()) { return }
+  if io.open(svg.path()).read_exact(0, "<svg".size) != "<svg".bytes {
+    fail Refusal { message: "--svg would overwrite {svg.text()}" }
+  }
+}
+
+// /dev/stdout looks like a file if it's redirected to one, but a drawing is only added to it. It's
+// known by being a link that a save doesn't follow.
+fn is_stream(path: Path) -> Bool {
+  file_details.metadata(path, follow: false)?.kind == :link
+    and system.Disk.save_target(path) == :same
+}
+
+fn run(options: Options) -> Answer {
+  if options.svg is some(svg) { refuse_overwrite(svg, options.command) }
   var sheet = Sheet { is_wanted: options.svg is not none }
   answer = dispatch(options, edit sheet)
   if options.svg is some(svg) {
+    // The file may have been written since, even by this command's own output.
+    refuse_overwrite(svg, options.command)
     io.save_or_print(svg.path(), add => add(svg_drawing.draw(sheet.scenes)))
   }
 

@@ -539,7 +539,7 @@ test "no command changes an arrangement, however it gets it" (at: Point, has_com
     comment = if has_comment { "# Mine\r\n" } else { "" }
     mine = "{comment}half1 at {at.x % 1000},{at.y % 1000}\n"
     write_file("mine", mine)
-    write_file("drawing", "<".repeat(mine.size))
+    write_file("drawing", "<svg".pad_end(mine.size))
     for command in ["check one square", "hint one square --from"] {
       for source in ["mine", "./mine", "-"] {
         expect run_command("{command} {source} --svg ./mine", input: mine).exit_code == 2
@@ -547,7 +547,7 @@ test "no command changes an arrangement, however it gets it" (at: Point, has_com
       }
     }
 
-    // Any other file is still replaced, even one of the same size.
+    // A drawing is still replaced, even one of the same size.
     expect run_command("check one square - --svg drawing", input: mine).exit_code == 1
     expect read_file("drawing")?.starts_with("<svg") == true
   })
