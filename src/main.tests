@@ -1,7 +1,7 @@
 // These tests run the real main on a simulated machine.
 import server/scenarios { CommandResult, read_file, run_command, start_command, write_file }
 import ./grid { Point }
-import ./samples { copies, rectangle, tangram }
+import ./samples { bent_fours, copies, pentominoes, rectangle, tangram }
 
 const shapes = """
   piece half1 half2 0,0 1,0 0,1
@@ -792,6 +792,27 @@ test "a picture that's undecided or impossible can be a repeat" with scenarios {
       wide: impossible on the grid with quarter turns and no flips
       tall: impossible on the grid with quarter turns and no flips; repeats wide
       Built 0 of 2 pictures. Unique: 0. Repeats: 1.
+      """)
+  })
+}
+
+test "a slanted hole that no piece could line is soon found impossible" with scenarios {
+  with_tool(() => {
+    book = """
+      flips yes
+      {pentominoes}
+      {bent_fours}
+      piece i {rectangle(4, 1)}
+      piece o {rectangle(2, 2)}
+      picture notch {rectangle(9, 9)}
+        hole 3,4 5,4 4,5
+      picture diamond {rectangle(11, 8)}
+        hole 5,2 7,4 5,6 3,4
+      """
+    expect survey(book, "--max-steps 5000") == prints(1, """
+      notch: impossible on the grid with quarter turns and flips
+      diamond: impossible on the grid with quarter turns and flips
+      Built 0 of 2 pictures. Unique: 0. Repeats: 0.
       """)
   })
 }

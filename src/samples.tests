@@ -10,6 +10,28 @@ pub const tangram = """
   piece slant 0,0 2,0 3,1 1,1
   """
 
+pub const pentominoes = """
+  piece F 1,0 3,0 3,1 2,1 2,3 1,3 1,2 0,2 0,1 1,1
+  piece I 0,0 5,0 5,1 0,1
+  piece L 0,0 1,0 1,3 2,3 2,4 0,4
+  piece N 0,0 2,0 2,1 4,1 4,2 1,2 1,1 0,1
+  piece P 0,0 2,0 2,2 1,2 1,3 0,3
+  piece T 0,0 3,0 3,1 2,1 2,3 1,3 1,1 0,1
+  piece U 0,0 1,0 1,1 2,1 2,0 3,0 3,2 0,2
+  piece V 0,0 1,0 1,2 3,2 3,3 0,3
+  piece W 0,0 1,0 1,1 2,1 2,2 3,2 3,3 1,3 1,2 0,2
+  piece X 1,0 2,0 2,1 3,1 3,2 2,2 2,3 1,3 1,2 0,2 0,1 1,1
+  piece Y 0,1 1,1 1,0 2,0 2,1 4,1 4,2 0,2
+  piece Z 0,0 2,0 2,2 3,2 3,3 1,3 1,1 0,1
+  """
+
+// Three of the tetrominoes.
+pub const bent_fours = """
+  piece t 0,0 3,0 3,1 2,1 2,2 1,2 1,1 0,1
+  piece l 0,0 1,0 1,2 2,2 2,3 0,3
+  piece s 1,0 3,0 3,1 2,1 2,2 0,2 0,1 1,1
+  """
+
 // Returns the puzzle for a booklet's first picture.
 pub fn puzzle_of(text: Str) -> Puzzle {
   book = booklet.parse(text) catch e { panic("line {e.line else 0}: {e.message}") }
