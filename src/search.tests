@@ -1,5 +1,5 @@
 import ./brute_force { Partition, Sample }
-import ./samples { copies, puzzle_of, rectangle, tangram }
+import ./samples { bent_fours, copies, pentominoes, puzzle_of, rectangle, tangram }
 
 fn search(text: Str, limits: Limits = Limits {}) -> Outcome {
   run(puzzle_of(text), [], limits, _ => {})
@@ -192,4 +192,29 @@ test "marking some twins leaves just the solutions that have enough of them unfl
 
   // With twins of both kinds, it goes on long enough to remember dead ends and look for misfits.
   if marks < 12 { expect outcome.steps > steps_per_survey }
+}
+
+// Expects a booklet to be impossible with the pentominoes added, and not just by its area.
+fn expect_soon_impossible(booklet: Str) {
+  outcome = search("{pentominoes}\n{booklet}", Limits { steps: 5 * steps_per_survey })
+  expect outcome.verdict() == :impossible and outcome.steps > 0
+}
+
+type Inner = Int where 2 <= it <= 5
+type Unmatched = in_picture | more_than_pieces_have | on_a_piece
+
+test "a slanted edge that nothing can lie along is soon found out, wherever it is" (
+  x: Inner,
+  y: Inner,
+  unmatched: Unmatched,
+) {
+  set_time_limit(120s)
+  diamond = "{x},{y} {x + 1},{y + 1} {x},{y + 2} {x - 1},{y + 1}"
+  (pieces, hole) = match unmatched {
+    :in_picture => ("piece a {rectangle(3, 1)}\npiece b {rectangle(2, 2)}", "hole {diamond}")
+    :more_than_pieces_have => ("piece a b 0,0 4,0 3,1 0,1", "hole {diamond}")
+    :on_a_piece => ("piece a {diamond}\npiece b {rectangle(7, 1)}", "")
+  }
+
+  expect_soon_impossible("flips yes\n{bent_fours}\n{pieces}\npicture p {rectangle(9, 9)}\n{hole}")
 }
