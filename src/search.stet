@@ -4,6 +4,7 @@ import ./dead_ends { DeadEnds }
 import ./groups { Groups }
 import ./puzzle { Placement, Puzzle }
 import ./rooms
+import ./seams
 import ./solution { Solution }
 import ./stock { Move, Stock }
 
@@ -31,7 +32,7 @@ pub fn Outcome.verdict(self) -> Verdict {
   if @found > 0 { :buildable } else if @ending == :finished { :impossible } else { :undecided }
 }
 
-// A survey of the rooms costs far more than a step, so it's only made now and then.
+// A survey of the whole position costs far more than a step, so it's only made now and then.
 const steps_per_survey = 1000
 
 // A move that has been made, and the others for the same corner that are still to be tried.
@@ -110,10 +111,10 @@ pub fn run<E>(
       board.lift(take last.undo)
       untried = take last.untried
 
-      // After a misfit, the position before it is surveyed too, and so on back to its cause.
+      // If a survey rules a position out, the one before is surveyed too, and so on to the cause.
       if steps >= next_survey and not untried.is_empty() {
         down = copy placed + stock.placements(choices.map(choice => choice.move))
-        if rooms.has_misfit(puzzle, down) {
+        if seams.has_unmatched_edge(board.corners, stock, left) or rooms.has_misfit(puzzle, down) {
           untried.clear()
         } else {
           next_survey = steps + steps_per_survey

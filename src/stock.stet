@@ -82,6 +82,8 @@ fn Stock.add_tips(edit self, stamp: Size, kind: Size, yields_to: Size?) {
 // Returns how many pieces there are of each kind.
 pub fn Stock.counts(self) -> List<Int> { @kinds.map(members => members.size) }
 
+pub fn Stock.stamps_of(self, kind: Size) -> List<Size> { @kinds[kind][0].poses.keys() }
+
 // Gives each move to the next piece of its kind.
 pub fn Stock.placements(self, moves: [Move]) -> List<Placement> {
   var used = List.filled(@kinds.size, 0)

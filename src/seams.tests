@@ -1,0 +1,39 @@
+import ./board { Board }
+import ./boundary
+import ./brute_force
+import ./model
+import ./region { Spot }
+import ./samples { puzzle_of }
+import ./search
+
+test "the lengths are those of the triangles' sides that have a cell on just one side" (seed: u32) {
+  sample = brute_force.sample(seed)
+  var across = 0, aslant = 0
+  for (x, y) in sample.silhouette {
+    for other in model.neighbors(Spot { x, y }) {
+      if sample.silhouette.has((other.x, other.y)) { continue }
+      if other.x == x or other.y == y { across += 4 } else { aslant += 4 }
+    }
+  }
+
+  corners = boundary.corners(puzzle_of(sample.booklet).picture.shape.region)
+  expect length(corners, straight) == across and length(corners, slanted) == aslant
+}
+
+test "no part of a solution has an unmatched edge" (seed: u32, down: u8) {
+  puzzle = puzzle_of(brute_force.sample(seed).booklet)
+  _ = search.run(puzzle, [], search.Limits { solutions: 10 }, solution => {
+    placed = solution.placements.filter(each => ((down >> each.piece) & 1) == 1)
+    stock = Stock.new(puzzle, puzzle.unused_pieces(placed))
+    board = Board.new(puzzle.picture.shape, placed.flat_map(each => puzzle.edges_of(each)))
+    expect not has_unmatched_edge(board.corners, stock, stock.counts())
+  })
+}
+
+test "only the pieces that are left can match an edge" {
+  puzzle = puzzle_of("piece dot 0,0 1,0 1,1 0,1\npiece a b 0,0 1,0 0,1\npicture p 0,0 2,0 0,2")
+  stock = Stock.new(puzzle, [0, 1, 2])
+  halves = each(0..3)
+  expect has_unmatched_edge(boundary.corners(puzzle.picture.shape.region), stock, [1, halves])
+    == (halves < 2)
+}
