@@ -218,3 +218,53 @@ test "a slanted edge that nothing can lie along is soon found out, wherever it i
 
   expect_soon_impossible("flips yes\n{bent_fours}\n{pieces}\npicture p {rectangle(9, 9)}\n{hole}")
 }
+
+fn hole(x: Int, y: Int, width: Int, height: Int) -> Text {
+  "\nhole {x},{y} {x + width},{y} {x + width},{y + height} {x},{y + height}"
+}
+
+// A picture that's ten squares wide, and whose last row may be short.
+fn tray(area: Int) -> Text {
+  (rows, rest) = (area / 10, area % 10)
+  "picture p 0,0 10,0 10,{rows} {rest},{rows} {rest},{rows + 1} 0,{rows + 1}"
+}
+
+type Side = Int where 1 <= it <= 3
+
+// What there is for the holes of some rings.
+type Supply = nothing | one_piece | one_picture_hole | cramped_picture_hole | close_picture_holes
+
+test "holes that can't all be filled are soon found out, whatever is short" (
+  width: Side,
+  height: Side,
+  supply: Supply,
+) {
+  set_time_limit(120s)
+  (inside, own) = (width * height, hole(1, 1, width, height))
+  (rings, others, holes, more_area) = match supply {
+    :nothing => (1, "", "", 0)
+    :one_piece => (2, "piece plug {rectangle(width, height)}", "", inside)
+    :one_picture_hole => (2, "", own, inside)
+    :cramped_picture_hole => (1, "", own + hole(0, 0, 1, 1), inside + 1)
+    :close_picture_holes => (2, "", own + hole(width + 2, 1, width, height), 2 * inside)
+  }
+
+  pieces = copies(rings, "ring", rectangle(width + 2, height + 2) + own) + others
+  area = 60 + rings * (2 * (width + height) + 4) + more_area
+  expect_soon_impossible("flips yes\n{pieces}\n{tray(area)}{holes}")
+}
+
+test "so is a hole that only a piece's mirror image would fill, if neither may be flipped" {
+  ring = "piece ring {rectangle(5, 4)}\nhole 1,1 3,1 3,2 4,2 4,3 2,3 2,2 1,2"
+  plug = "piece s 1,0 3,0 3,1 2,1 2,2 0,2 0,1 1,1"
+  expect_soon_impossible(
+    "{each("flips no", "flips yes\nfaceup ring s")}\n{ring}\n{plug}\n{tray(80)}"
+  )
+}
+
+test "so is a large hole, which many pieces go into but none fill" {
+  set_time_limit(120s)
+  ring = "piece ring {rectangle(6, 6)}{hole(1, 1, 4, 4)}"
+  outcome = search("flips yes\n{pentominoes}\n{ring}\n{tray(80)}", Limits { steps: 100_000 })
+  expect outcome.verdict() == :impossible
+}
