@@ -3,7 +3,7 @@ import ./boundary { Corner }
 import ./grid { Edge }
 import ./octagon { Octagon }
 import ./overlay
-import ./region { Spot }
+import ./region { Region, Spot }
 import ./sectors { Angle }
 import ./shape { Shape }
 import ./stock { Move, Stamp, Stock }
@@ -28,6 +28,15 @@ pub fn Board.new(silhouette: Shape, taken: [Edge]) -> Board {
     hull,
     blocked: boundary.octagons(walls).filter(wall => wall.overlaps(hull)),
     corners: boundary.corners(overlay.enclosed(free)),
+  }
+}
+
+// The walls have to cover all else that's in the frame around `free`.
+pub fn Board.between(free: Region, walls: [Region]) -> Board {
+  Board {
+    hull: Octagon.around(free.vertices()),
+    blocked: walls.flat_map(wall => boundary.octagons(wall)),
+    corners: boundary.corners(free),
   }
 }
 
@@ -72,7 +81,7 @@ fn Board.moves_into(
   moves
 }
 
-fn Board.has_room_for(self, stamp: Stamp, shift: Spot) -> Bool {
+pub fn Board.has_room_for(self, stamp: Stamp, shift: Spot) -> Bool {
   hull = stamp.hull.shifted(shift)
   if not @hull.holds(hull) { return false }
   for obstacle in reverse @blocked {

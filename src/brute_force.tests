@@ -130,6 +130,9 @@ pub fn sample(seed: Int) -> Sample { pile(seed, List.filled_by(shapes.size, at =
 // Most of its pieces are slants and wedges of either hand, and some of their twins are face up.
 pub fn marked_sample(seed: Int) -> Sample { pile(seed, [4, 5, 0, 6, 7, 4, 1], 0.8).marked(seed) }
 
+// It has rings, whose holes are filled by half squares or are holes in the picture.
+pub fn ringed_sample(seed: Int) -> Sample { pile(seed, [14, 0, 13, 1], 0.8).marked(seed) }
+
 // Makes about half of the pieces face up.
 pub fn Sample.marked(self, seed: Int) -> Sample {
   var rng = random.new(~seed)

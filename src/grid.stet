@@ -130,6 +130,11 @@ pub fn Frame.posed(self, pose: Pose) -> Frame {
   Frame.around([pose.apply(@top_left), pose.apply(@bottom_right)])
 }
 
+pub fn Frame.with_margin(self, width: Int) -> Frame {
+  margin = Point { x: width, y: width }
+  Frame { top_left: @top_left.minus(margin), bottom_right: @bottom_right.plus(margin) }
+}
+
 // They go clockwise.
 pub fn Frame.edges(self) -> List<Edge> {
   top_right = Point { x: @bottom_right.x, y: @top_left.y }

@@ -44,3 +44,8 @@ pub fn copies(count: Size, name: Str, corners: Str) -> Text {
 }
 
 pub fn rectangle(width: Int, height: Int) -> Text { "0,0 {width},0 {width},{height} 0,{height}" }
+
+// Returns a line break, and a booklet's line for an upright hole.
+pub fn hole(x: Int, y: Int, width: Int, height: Int) -> Text {
+  "\nhole {x},{y} {x + width},{y} {x + width},{y + height} {x},{y + height}"
+}

@@ -3,6 +3,7 @@ import ./board { Board, Undo }
 import ./dead_ends { DeadEnds }
 import ./groups { Groups }
 import ./puzzle { Placement, Puzzle }
+import ./rings { Rings }
 import ./rooms
 import ./seams
 import ./solution { Solution }
@@ -73,7 +74,7 @@ pub fn run<E>(
   stock = Stock.new(puzzle, spare)
   var board = Board.new(puzzle.picture.shape, placed.flat_map(each => puzzle.edges_of(each)))
   var left = stock.counts(), choices = List<Choice>(), found = 0, counted = 0, steps = 0
-  var dead_ends = DeadEnds.new(), next_survey = steps_per_survey
+  var dead_ends = DeadEnds.new(), rings = Rings.new(puzzle, stock), next_survey = steps_per_survey
   var groups: Groups? = if limits.is_distinct { Groups.new(puzzle.picture.shape) } else { none }
   loop {
     invariant min(found, 1) <= counted <= found
@@ -114,7 +115,9 @@ pub fn run<E>(
       // If a survey rules a position out, the one before is surveyed too, and so on to the cause.
       if steps >= next_survey and not untried.is_empty() {
         down = copy placed + stock.placements(choices.map(choice => choice.move))
-        if seams.has_unmatched_edge(board.corners, stock, left) or rooms.has_misfit(puzzle, down) {
+        if seams.has_unmatched_edge(board.corners, stock, left)
+            or rooms.has_misfit(puzzle, down)
+            or rings.have_unfillable_hole(puzzle, down, board, stock, left, steps) {
           untried.clear()
         } else {
           next_survey = steps + steps_per_survey

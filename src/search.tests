@@ -1,5 +1,5 @@
 import ./brute_force { Partition, Sample }
-import ./samples { bent_fours, copies, pentominoes, puzzle_of, rectangle, tangram }
+import ./samples { bent_fours, copies, hole, pentominoes, puzzle_of, rectangle, tangram }
 
 fn search(text: Str, limits: Limits = Limits {}) -> Outcome {
   run(puzzle_of(text), [], limits, _ => {})
@@ -217,10 +217,6 @@ test "a slanted edge that nothing can lie along is soon found out, wherever it i
   }
 
   expect_soon_impossible("flips yes\n{bent_fours}\n{pieces}\npicture p {rectangle(9, 9)}\n{hole}")
-}
-
-fn hole(x: Int, y: Int, width: Int, height: Int) -> Text {
-  "\nhole {x},{y} {x + width},{y} {x + width},{y + height} {x},{y + height}"
 }
 
 // A picture that's ten squares wide, and whose last row may be short.

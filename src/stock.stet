@@ -8,10 +8,11 @@ import ./grid { Point, Pose }
 import ./octagon { Octagon }
 import ./overlay
 import ./puzzle { Placement, Puzzle }
-import ./region { Spot }
-import ./shape { Shape }
+import ./region { Region, Spot }
 
-// A shape in one pose, with the top left corner of its frame at 0,0.
+const origin = Point { x: 0, y: 0 }
+
+// A shape in one pose. A piece's has the top left corner of its frame at the origin.
 pub data Stamp { corners: List<Corner>, parts: List<Octagon>, hull: Octagon }
 
 // One of a stamp's convex angles, which could go in a corner that's at least as wide.
@@ -39,7 +40,7 @@ pub fn Stock.new(puzzle: Puzzle, pieces: [Size]) -> Stock {
   for piece in pieces.sorted_by(each => -puzzle.pieces[each].shape.region.area().square_spots) {
     var poses = Map<Size, Pose>()
     for pose in grid.poses(puzzle.may_flip(piece)) {
-      stamp = stamp_of(puzzle.pieces[piece].shape, pose)
+      stamp = stamp_of(overlay.enclosed(puzzle.edges_of(Placement { piece, pose, at: origin })))
       index = stamp_with.get_or_insert(stamp.corners, stock.stamps.size)
       if index == stock.stamps.size { stock.stamps.push(stamp) }
       if not poses.has(index) { poses[index] = pose }
@@ -63,8 +64,14 @@ pub fn Stock.new(puzzle: Puzzle, pieces: [Size]) -> Stock {
   stock
 }
 
-fn stamp_of(shape: Shape, pose: Pose) -> Stamp {
-  area = overlay.enclosed(shape.placed(pose, Point { x: 0, y: 0 }))
+// Adds a kind that has one stamp and no pieces, for an area that can be shifted but not turned.
+pub fn Stock.add_fixed(edit self, area: Region) {
+  @stamps.push(stamp_of(area))
+  @kinds.push([])
+  @add_tips(@stamps.size - 1, @kinds.size - 1, yields_to: none)
+}
+
+fn stamp_of(area: Region) -> Stamp {
   corners = boundary.corners(area)
   hull = Octagon.around(corners.map(corner => corner.spot))
   Stamp { corners, parts: boundary.octagons(area), hull }
@@ -84,13 +91,22 @@ pub fn Stock.counts(self) -> List<Int> { @kinds.map(members => members.size) }
 
 pub fn Stock.stamps_of(self, kind: Size) -> List<Size> { @kinds[kind][0].poses.keys() }
 
+// Returns a placement that puts one of the kind's pieces just where the stamp is.
+pub fn Stock.placement(self, kind: Size, stamp: Size) -> Placement {
+  @kinds[kind][0].placement(stamp, origin)
+}
+
+fn Member.placement(self, stamp: Size, at: Point) -> Placement {
+  pose = @poses.get(stamp) else panic("a kind's pieces all have its stamps")
+  Placement { piece: @piece, pose, at }
+}
+
 // Gives each move to the next piece of its kind.
 pub fn Stock.placements(self, moves: [Move]) -> List<Placement> {
   var used = List.filled(@kinds.size, 0)
   moves.map(move => {
     member = @kinds[move.kind][used[move.kind]]
     used[move.kind] += 1
-    pose = member.poses.get(move.stamp) else panic("a kind's pieces all have its stamps")
-    Placement { piece: member.piece, pose, at: move.shift.point() }
+    member.placement(move.stamp, move.shift.point())
   })
 }
