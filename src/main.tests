@@ -422,6 +422,38 @@ test "a dead end names just the pieces to take back" with scenarios {
   })
 }
 
+test "a dead end leaves the right moves that came after a wrong one" with scenarios {
+  with_tool(() => {
+    pictures = "picture square {rectangle(4, 4)}\npicture mountain 4,0 8,4 0,4"
+    write_file("book", "flips yes\n{tangram}\n{pictures}")
+    dead_end = "This is a dead end: it can't be finished on the grid with quarter turns and flips."
+    write_file(
+      "mine",
+      """
+        small1 at 1,3
+        large1 at 0,0
+        large2 turn 270 at 0,0
+        medium turn 180 at 2,2
+        """,
+    )
+    expect run_command("hint book square --from mine")
+      == prints(1, "{dead_end}\nTake back small1, and it can be finished.")
+
+    write_file(
+      "mine",
+      """
+        small1 at 2,2
+        slant flip at 3,2
+        large1 turn 180 at 0,2
+        small2 at 3,3
+        large2 turn 180 at 4,2
+        """,
+    )
+    expect run_command("hint book mountain --from mine")
+      == prints(1, "{dead_end}\nTake back slant, small2, and it can be finished.")
+  })
+}
+
 test "a hint explains a broken rule, and not what's only unfinished" with scenarios {
   with_tool(() => {
     refused = run_command("hint shapes bar --from -", input: "slant at 0,0\nhalf1 turn 90 at 0,0")
