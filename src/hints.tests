@@ -4,6 +4,7 @@ import ./brute_force { Sample }
 import ./grid { Point, Pose }
 import ./model { Small }
 import ./samples { copies, puzzle_of, rectangle, tangram }
+import ./wording
 
 fn advice_after(placed: Str, max_steps: Int? = none) -> Advice {
   puzzle = puzzle_of("flips yes\n{tangram}\npicture square {rectangle(4, 4)}")
@@ -143,6 +144,33 @@ test "so does advice after some right moves" (seed: u32, right: Small, guesses: 
 test "so does advice with face-up pieces" (seed: u32, right: Small, guesses: Small) {
   set_time_limit(120s)
   _ = compare_with_brute_force(brute_force.marked_sample(seed), seed, right, guesses)
+}
+
+// The player's moves are right and wrong ones, in any order.
+test "a dead end names just the pieces that can't stay with the earlier ones that do" (
+  seed: u32,
+  right: Small,
+) {
+  set_time_limit(120s)
+  sample = brute_force.marked_sample(seed)
+  puzzle = puzzle_of(sample.booklet)
+  whole = search.first(puzzle, [], none).0 else return
+  var placed = copy whole.placements.last_items(right), rng = random.new(seed)
+  add_guesses(puzzle, seed, 3, edit placed)
+  rng.shuffle(edit placed)
+  :dead_end(way) = advise(puzzle, placed, none) else return
+
+  var kept = List<Placement>(), names = List<Text>()
+  for move in placed {
+    if sample.can_finish(copy kept + [move]) {
+      kept.push(move)
+    } else {
+      names.push("p{move.piece}")
+    }
+  }
+
+  expect wording.way_back(puzzle, placed, way)
+    == "Take back {names.join(", ")}, and it can be finished."
 }
 
 // Returns whether the piece covers part of an angle of what's free, and that angle is convex.
