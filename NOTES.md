@@ -9,7 +9,7 @@
 2. A piece is only shifted by whole squares, given quarter turns, and flipped if flips are allowed. No solution, hint or accepted arrangement has a face-up piece flipped.
 3. A picture is never called impossible unless a search of all those placements has finished. A search that was stopped says so.
 4. Every solution is counted once. Swapping identical pieces never makes a new one.
-5. A hint never leads to a dead end.
+5. A hint never leads to a dead end. Once the pieces that it names are taken back, the picture can be finished, and none of them could have stayed.
 6. Every gap and overlap in an arrangement is reported, and none is made up.
 7. Every solution is alike to exactly one of the distinct solutions of a finished search: none is lost, and no two are alike.
 8. An exact count, "unique", "impossible" and "needs a flip" each rest on a finished search.
@@ -33,7 +33,7 @@
 - The message for a bad `faceup` line gives each of its names that isn't a piece's.
 - In an arrangement, an unknown piece is bad input. A missing or repeated one is a fault.
 - Each gap, overlap and stretch outside the silhouette is reported as one connected area with the same pieces on it. Its corners can be in the middle of a square.
-- At a dead end, a hint takes back the fewest pieces from the end of the arrangement's lines. If a search for that is stopped, it names none.
+- At a dead end, the first lines need no searches of their own if the picture can be finished with them all. So `--max-steps` can allow a hint that a search for just the first line wouldn't.
 - The same input always gives the same solutions and hints, in the same order.
 - `verify` exits with 1 if any picture is impossible, even if others are undecided. `solve` and `count` exit with 3 if they were stopped, even if they had found some solutions.
 - Pieces are lettered in the booklet's order, and the letters repeat after 62.

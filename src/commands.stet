@@ -220,9 +220,9 @@ pub fn hint(
       give_hint(puzzle, placed, corner, next, level, edit sheet)
       :yes
     }
-    :dead_end(keep) => {
+    :dead_end(stays) => {
       say(wording.dead_end(puzzle))
-      say(wording.way_back(puzzle, placed, keep))
+      say(wording.way_back(puzzle, placed, stays))
       sheet.add(scene.of_arrangement(puzzle, placed))
       :no
     }

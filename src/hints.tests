@@ -17,9 +17,9 @@ test "a broken rule comes before any hint" {
   expect advice_after("large1 at 0,0\nlarge1 turn 180 at 0,2") is :mend([:repeated(0, 2)])
 }
 
-test "a dead end says how many pieces can stay" {
-  expect advice_after("large1 at 0,0\nlarge2 turn 180 at 0,2") is :dead_end(some(1))
-  expect advice_after("large1 at 0,1\nsmall1 at 0,0") is :dead_end(some(0))
+test "a dead end says which pieces can stay" {
+  expect advice_after("large1 at 0,0\nlarge2 turn 180 at 0,2") is :dead_end(some([true, false]))
+  expect advice_after("large1 at 0,1\nsmall1 at 0,0") is :dead_end(some([false, true]))
 }
 
 test "a stopped search doesn't blame the player" {
@@ -32,13 +32,14 @@ test "a dead end can come after many right moves" {
   // The fourth domino shuts in the square at 0,3.
   puzzle = puzzle_of("{copies(8, "d", rectangle(2, 1))}picture p {rectangle(4, 4)}")
   moves = "d0 at 0,0\nd1 at 0,1\nd2 at 0,2\nd3 at 1,3\nd4 at 2,0"
-  expect advise(puzzle, arrangement.parse(puzzle, moves), none) is :dead_end(some(3))
+  expect advise(puzzle, arrangement.parse(puzzle, moves), none)
+    is :dead_end(some([true, true, true, false, true]))
 }
 
 test "a piece can't take the only place that its face-up twin has" {
   pair = "0,0 1,0 2,1 1,1\npart 1,2 2,2 1,3 0,3"
   puzzle = puzzle_of("flips yes\npiece a b 0,0 1,0 2,1 1,1\nfaceup b\npicture p {pair}")
-  expect advise(puzzle, arrangement.parse(puzzle, "a at 0,0"), none) is :dead_end(some(0))
+  expect advise(puzzle, arrangement.parse(puzzle, "a at 0,0"), none) is :dead_end(some([false]))
   expect advise(puzzle, [], none) is :place(_, next)
     and arrangement.line_for(puzzle, next) == "b at 0,0"
   expect advise(puzzle, arrangement.parse(puzzle, "b flip at 0,2"), none) is :mend([:flipped(1)])
@@ -48,14 +49,27 @@ test "a piece that plugs a neck in the wrong place is soon found out" {
   // The domino leaves 99 squares on one side, and 101 on the other.
   dumbbell = "{rectangle(10, 10)}\npart 10,4 12,4 12,5 10,5\npart 12,0 22,0 22,10 12,10"
   puzzle = puzzle_of("{copies(101, "d", rectangle(2, 1))}picture p {dumbbell}")
-  expect advise(puzzle, arrangement.parse(puzzle, "d0 at 9,4"), 10_000) is :dead_end(some(0))
+  expect advise(puzzle, arrangement.parse(puzzle, "d0 at 9,4"), 10_000) is :dead_end(some([false]))
 }
 
 test "a stopped search isn't taken as a reason to take back more" {
   // The small triangle can stay, but that takes more steps to find out than a fresh start does.
   moves = "small1 turn 180 at 2,3\nlarge1 at 0,1"
-  expect advice_after(moves) is :dead_end(some(1))
+  expect advice_after(moves) is :dead_end(some([true, false]))
   expect advice_after("", max_steps: 15) is :place(_, _)
+  expect advice_after(moves, max_steps: 15) is :dead_end(none)
+}
+
+test "which of two pieces that clash stays depends on their order" {
+  expect advice_after(
+    each("large1 at 0,0\nlarge2 turn 180 at 0,2", "large2 turn 180 at 0,2\nlarge1 at 0,0")
+  ) is :dead_end(some([true, false]))
+}
+
+test "a stopped search for a later piece names none" {
+  moves = "large1 at 0,1\nsmall1 turn 180 at 2,3"
+  expect advice_after(moves) is :dead_end(some([false, true]))
+  expect advice_after("large1 at 0,1", max_steps: 15) is :dead_end(some([false]))
   expect advice_after(moves, max_steps: 15) is :dead_end(none)
 }
 
@@ -109,8 +123,15 @@ fn compare_with_brute_force(sample: Sample, seed: Int, right: Size, guesses: Int
       expect sample.can_finish(copy placed + [next])
       expect fills_corner(sample, puzzle, placed, next, corner)
     }
-    :dead_end(some(keep)) =>
-      expect sample.can_finish(placed[..keep]) and not sample.can_finish(placed[..keep + 1])
+    :dead_end(some(stays)) => {
+      var kept = List<Placement>()
+      for at, move in placed {
+        expect stays[at] == sample.can_finish(copy kept + [move])
+        if stays[at] { kept.push(move) }
+      }
+
+      expect kept.size < placed.size and sample.can_finish(kept)
+    }
     :no_solution(outcome) => expect not sample.can_finish([]) and outcome.verdict() == :impossible
     :mend(_) | :dead_end(none) => panic("the moves were legal, and there was no limit")
   }

@@ -59,11 +59,15 @@ pub fn dead_end(puzzle: Puzzle) -> Text {
   "This is a dead end: it can't be finished {scope(puzzle)}."
 }
 
-// Says how to get out of a dead end, if the first `keep` placements are known to lead somewhere.
-pub fn way_back(puzzle: Puzzle, placed: [Placement], keep: Size?) -> Text {
-  kept = keep else return "The search for how many to take back was stopped."
-  names = placed[kept..].map(each => puzzle.pieces[each.piece].name).join(", ")
-  "Take back {names}, and it can be finished."
+// Says how to get out of a dead end, if it's known which placements can stay.
+pub fn way_back(puzzle: Puzzle, placed: [Placement], stays: List<Bool>?) -> Text {
+  known = stays else return "The search for how many to take back was stopped."
+  var names = List<Text>()
+  for at, each in placed {
+    if not known[at] { names.push(puzzle.pieces[each.piece].name) }
+  }
+
+  "Take back {names.join(", ")}, and it can be finished."
 }
 
 // The placements that a count, or a claim of impossibility, is about.
