@@ -518,6 +518,17 @@ test "the answer sheet has every piece of each picture that can be built" with s
   })
 }
 
+test "an answer sheet says under which rules a picture is impossible" with scenarios {
+  with_tool(() => {
+    write_file("book", "piece a 0,0 1,0 2,1 1,1\npicture west 1,0 2,0 1,1 0,1")
+    sheet = svg_from("verify book")
+    expect sheet.contains(">west: impossible</text>")
+    expect sheet.contains(">on the grid with quarter turns and no flips</text>")
+    expect not svg_from("verify book {each("--flips yes", "--flips yes --max-steps 0")}")
+      .contains("on the grid")
+  })
+}
+
 test "the letters repeat after 62 pieces" with scenarios {
   with_tool(() => {
     write_file("book", "{copies(63, "p", rectangle(1, 1))}picture bar {rectangle(63, 1)}")
