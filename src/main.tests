@@ -1,6 +1,7 @@
 // These tests run the real main on a simulated machine.
 import server/scenarios { CommandResult, read_file, run_command, start_command, write_file }
 import ./grid { Point }
+import ./model { Small }
 import ./samples { bent_fours, copies, pentominoes, rectangle, tangram }
 
 const shapes = """
@@ -526,6 +527,82 @@ test "an answer sheet says under which rules a picture is impossible" with scena
     expect sheet.contains(">on the grid with quarter turns and no flips</text>")
     expect not svg_from("verify book {each("--flips yes", "--flips yes --max-steps 0")}")
       .contains("on the grid")
+  })
+}
+
+// Each has its width in a broad sans-serif font, as a share of the font's size.
+table Letter | text: Str | width: F64 {
+  narrow     | "i"       | 0.28
+  small      | "d"       | 0.64
+  broad      | "m"       | 0.98
+  capital    | "W"       | 0.99
+  chinese    | "板"      | 1.0
+  cyrillic   | "Щ"       | 1.1
+}
+
+fn width_of(words: Str) -> F64 {
+  var total = 0.0
+  for char in words.chars {
+    total += Letter.all.first_where(letter => letter.text == "{char}")?.width else 0.6
+  }
+
+  total
+}
+
+fn attribute(element: Str, name: Str) -> F64 {
+  rest = element.cut_text(" {name}=\"").1 else panic("there's no {name}")
+  rest.cut('"').0.to_float() else panic("{name} isn't a number")
+}
+
+// Returns the words that are below all of the drawings, and expects them to fit there.
+fn words_at_foot(sheet: Str) -> Text {
+  elements = sheet.lines()
+  var lowest = 0.0, found = List<Text>()
+  for path in elements.filter_map(element => element.strip_prefix("<path d=\"")) {
+    for corner in path.cut('"').0.split_in(ascii_set("MLZ")) {
+      if corner.cut(' ').1?.to_float() is some(y) { lowest = max(lowest, y) }
+    }
+  }
+
+  for text in elements.filter(element => element.starts_with("<text")) {
+    (x, y, size) = (attribute(text, "x"), attribute(text, "y"), attribute(text, "font-size"))
+    if found.is_empty() and y <= lowest { continue }
+    words = (text.cut('>').1 else "").cut('<').0
+    expect x >= 0.0 and x + size * width_of(words) <= attribute(elements[0], "width")
+    expect y - size >= lowest and y + size / 4.0 <= attribute(elements[0], "height")
+    lowest = y + size / 4.0
+    found.push(words)
+  }
+
+  found.join(" ")
+}
+
+type Names = List<(Letter, u8)> where it.size <= 6
+
+test "a drawing that says impossible has the printed answer's rules, with room for them" (
+  face_up: Names,
+  allows_flips: Bool,
+  others: Small,
+) with scenarios {
+  with_tool(() => {
+    var book = "flips {if allows_flips { "yes" } else { "no" }}\npiece a {rectangle(1, 1)}\n"
+    for at, (letter, length) in face_up {
+      name = "{letter.text.repeat(length)}{at}"
+      book.add("piece {name} {rectangle(1, 1)}\nfaceup {name}\n")
+    }
+
+    book.add("picture p {rectangle(3, 4)}\n")
+    for at in 0..others {
+      book.add("picture p{at} {rectangle(1, face_up.size + at % 2 + 1)}\n")
+    }
+
+    write_file("book", book)
+    for command in ["verify book", "survey book", "solve book p", "count book p", "hint book p"] {
+      printed = run_command("{command} --svg sheet").stdout.lines()[0]
+      rules = printed.strip_prefix("p: impossible ") else panic("the areas differ")
+      sheet = read_file("sheet") else panic("there's no drawing")
+      expect words_at_foot(sheet).ends_with(rules.cut('.').0) and sheet.count("on the grid") == 1
+    }
   })
 }
 
