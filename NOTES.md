@@ -37,6 +37,7 @@
 - The same input always gives the same solutions and hints, in the same order.
 - `verify` exits with 1 if any picture is impossible, even if others are undecided. `solve` and `count` exit with 3 if they were stopped, even if they had found some solutions.
 - Pieces are lettered in the booklet's order, and the letters repeat after 62.
+- An SVG is made wider and taller as needed for the words at its foot. They're broken into lines only at spaces.
 - A text drawing that's more than 30 squares wide or high is scaled down, and says so.
 - `--svg` looks at its file again just before it writes. If something else has been written there since, as by `> FILE`, it's kept, and the command exits with 2 after its answer.
 - `/dev/stdout` and `/dev/stderr` are devices to `--svg`, even when they're redirected to a file. The drawing is added to it.

@@ -32,8 +32,9 @@ fn answer_for(outcome: Outcome) -> Answer {
 // be written.
 fn say(text: Str) { io.write_stdout("{text}\n") }
 
-// The scenes for an SVG file, if one was asked for. Every command adds at least one.
-pub data Sheet { is_wanted: Bool, scenes: List<Scene> = [] }
+// The scenes for an SVG file, if one was asked for, and the notes at its foot. Every command adds
+// at least one scene.
+pub data Sheet { is_wanted: Bool, scenes: List<Scene> = [], notes: List<Text> = [] }
 
 fn Sheet.add(edit self, take drawn: Scene) {
   if @is_wanted { @scenes.push(drawn) }
@@ -49,6 +50,11 @@ fn Sheet.draw(edit self, take drawn: Scene) {
 fn Sheet.add_verdict(edit self, puzzle: Puzzle, outcome: Outcome) {
   title = "{puzzle.picture.name}: {outcome.verdict().name}"
   @add(Scene { ..scene.of_picture(puzzle.picture), title })
+
+  // A sheet may be passed on alone. Its pictures all have the same pieces and rules.
+  if outcome.verdict() == :impossible and @notes.is_empty() {
+    @notes = wording.meaning_of_impossible(puzzle)
+  }
 }
 
 // Adds a picture to the booklet's answer sheet.

@@ -178,7 +178,7 @@ fn run(options: Options) -> Answer {
   if options.svg is some(svg) {
     // The file may have been written since, even by this command's own output.
     refuse_overwrite(svg, options.command)
-    io.save_or_print(svg.path(), add => add(svg_drawing.draw(sheet.scenes)))
+    io.save_or_print(svg.path(), add => add(svg_drawing.draw(sheet.scenes, sheet.notes)))
   }
 
   answer

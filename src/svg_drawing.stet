@@ -1,6 +1,7 @@
 // Draws scenes side by side in one SVG, all to the same scale.
 import markup
 import ./boundary
+import ./footnote
 import ./grid { Frame, Point }
 import ./region { Region, Spot, spots_per_unit }
 import ./scene { Fill, Scene }
@@ -9,6 +10,7 @@ import ./scene { Fill, Scene }
 const drawing_size = 280
 const margin = 20
 const title_height = 24
+const note_line_height = 18
 const smallest_grid_square = 8.0
 
 const max_columns = 3
@@ -37,7 +39,8 @@ fn View.path(self, corners: [Spot]) -> Text {
   "M{corners.map(spot => @place(spot)).map(((x, y)) => "{x} {y}").join("L")}Z"
 }
 
-pub fn draw(scenes: [Scene]) -> Text {
+// Each of the notes starts a line below the scenes.
+pub fn draw(scenes: [Scene], notes: [Text]) -> Text {
   require not scenes.is_empty()
 
   frames = scenes.map(each => each.frame())
@@ -62,8 +65,18 @@ pub fn draw(scenes: [Scene]) -> Text {
       """)
   }
 
-  width = min(scenes.size, max_columns) * panel_width
-  height = scenes.size.ceil_div(max_columns) * panel_height
+  var width = min(scenes.size, max_columns) * panel_width
+  var height = scenes.size.ceil_div(max_columns) * panel_height
+  for line in notes.flat_map(note => footnote.wrap(note, max_columns * panel_width - 2 * margin)) {
+    panels.push("""
+      <text x="{margin}" y="{height + footnote.font_size}" font-size="{footnote.font_size}">{line}</text>
+
+      """)
+    width = max(width, footnote.width_of(line) + 2 * margin)
+    height += note_line_height
+  }
+
+  if not notes.is_empty() { height += margin }
   page: Html = """
     <svg xmlns="http://www.w3.org/2000/svg" width="{width}" height="{height}" viewBox="0 0 {width} {height}" font-family="sans-serif">
     <rect width="{width}" height="{height}" fill="#ffffff"/>

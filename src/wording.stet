@@ -70,6 +70,11 @@ pub fn way_back(puzzle: Puzzle, placed: [Placement], stays: List<Bool>?) -> Text
   "Take back {names.join(", ")}, and it can be finished."
 }
 
+// The notes for a drawing whose title says "impossible".
+pub fn meaning_of_impossible(puzzle: Puzzle) -> List<Text> {
+  ["Impossible means that there is no solution", scope(puzzle)]
+}
+
 // The placements that a count, or a claim of impossibility, is about.
 fn scope(puzzle: Puzzle) -> Text {
   if not puzzle.allows_flips { return "on the grid with quarter turns and no flips" }
