@@ -21,11 +21,40 @@ pub type Advice =
   // The picture is impossible, or the search was stopped.
   | no_solution(Outcome)
 
-// The placements that stay, of the first `count`.
-spec fn staying(placed: [Placement], stays: [Bool], count: Int) -> [Placement] {
-  if count <= 0 or count > placed.size { return [] }
-  earlier = staying(placed, stays, count - 1)
-  if stays.get(count - 1) == true { earlier + [placed[count - 1]] } else { earlier }
+// The placements that stay, of as many as `stays` speaks of.
+spec fn staying(placed: [Placement], stays: [Bool]) -> [Placement] {
+  claim result.size <= stays.size
+
+  if stays.is_empty() or stays.size > placed.size { return [] }
+  last = stays.size - 1
+  earlier = staying(placed, stays[..last])
+  if stays[last] { earlier + [placed[last]] } else { earlier }
+}
+
+proof fn all_stay(placed: [Placement], stays: [Bool]) {
+  require stays.size <= placed.size, every each in stays { each }
+
+  claim staying(placed, stays) == placed[..stays.size]
+
+  if not stays.is_empty() { all_stay(placed, stays[..stays.size - 1]) }
+}
+
+// Whether the next placement is known to be a dead end, after the earlier ones that stay.
+spec fn must_go(puzzle: Puzzle, placed: [Placement], earlier: [Bool], max_steps: Int?) -> Bool {
+  earlier.size < placed.size
+    and search.first(puzzle, staying(placed, earlier) + [placed[earlier.size]], max_steps).1
+        .verdict()
+      == :impossible
+}
+
+// What stays can be finished, and no piece that's taken back could have stayed.
+spec fn is_way_back(puzzle: Puzzle, placed: [Placement], stays: [Bool], max_steps: Int?) -> Bool {
+  stays.size == placed.size
+    and stays.has(false)
+    and search.first(puzzle, staying(placed, stays), max_steps).0 is not none
+    and every at, does_stay in stays {
+      does_stay or must_go(puzzle, placed, stays[..at], max_steps)
+    }
 }
 
 pub fn advise(puzzle: Puzzle, placed: [Placement], max_steps: Int?) -> Advice {
@@ -43,17 +72,7 @@ pub fn advise(puzzle: Puzzle, placed: [Placement], max_steps: Int?) -> Advice {
     search.first(puzzle, placed, max_steps).1.verdict() == :impossible
   }
 
-  // What stays can be finished, and no piece that's taken back could have stayed.
-  claim if result is :dead_end(some(stays)) {
-    stays.size == placed.size
-      and stays.has(false)
-      and search.first(puzzle, staying(placed, stays, placed.size), max_steps).0 is not none
-      and every at, each in placed {
-        stays[at]
-          or search.first(puzzle, staying(placed, stays, at) + [each], max_steps).1.verdict()
-            == :impossible
-      }
-  }
+  claim if result is :dead_end(some(stays)) { is_way_back(puzzle, placed, stays, max_steps) }
 
   claim if result is :no_solution(outcome) and outcome.verdict() != :undecided {
     search.first(puzzle, placed[..0], max_steps).1.verdict() == :impossible
@@ -72,13 +91,25 @@ pub fn advise(puzzle: Puzzle, placed: [Placement], max_steps: Int?) -> Advice {
   way_back(puzzle, placed, max_steps)
 }
 
-// `placed` has to be a dead end.
 fn way_back(puzzle: Puzzle, placed: [Placement], max_steps: Int?) -> Advice {
+  proved require not placed.is_empty()
+  proved require search.first(puzzle, placed, max_steps).1.verdict() == :impossible
+  claim match result {
+    :dead_end(some(stays)) => is_way_back(puzzle, placed, stays, max_steps)
+    :dead_end(none) => true
+    :no_solution(_) => search.first(puzzle, placed[..0], max_steps).1.verdict() == :impossible
+    else => false
+  }
+
   // If the first few pieces can stay together, none of them needs a search of its own. They're
   // found from the end, since a search with more pieces down is far quicker.
   var keep = placed.size - 1, with_next = Verdict.impossible
   var outcome = search.first(puzzle, placed[..keep], max_steps).1
   while keep > 0 and outcome.verdict() != :buildable {
+    invariant 0 <= keep < placed.size and with_next != :buildable
+    invariant outcome == search.first(puzzle, placed[..keep], max_steps).1
+    invariant with_next == search.first(puzzle, placed[..keep + 1], max_steps).1.verdict()
+
     with_next = outcome.verdict()
     keep -= 1
     outcome = search.first(puzzle, placed[..keep], max_steps).1
@@ -87,16 +118,28 @@ fn way_back(puzzle: Puzzle, placed: [Placement], max_steps: Int?) -> Advice {
   if outcome.verdict() == :impossible { return :no_solution(outcome) }
   if with_next == :undecided { return :dead_end(none) }
 
-  var kept = copy placed[..keep], stays = List.filled_by(placed.size, at => at < keep)
+  var kept = copy placed[..keep], stays = List.filled(keep, true)
+  proof all_stay(placed, stays)
+  prove staying(placed, stays) + [placed[keep]] == placed[..keep + 1]
+  prove must_go(puzzle, placed, stays, max_steps)
+  spec start = stays
+  stays.push(false)
+  prove stays[..keep] == start
   for at in keep + 1..placed.size {
-    match search.first(puzzle, copy kept + [placed[at]], max_steps).1.verdict() {
-      :buildable => {
-        kept.push(placed[at])
-        stays[at] = true
-      }
-      :undecided => return :dead_end(none)
-      :impossible => {}
+    invariant stays.size == at and not stays[keep] and kept == staying(placed, stays)
+    invariant (kept.is_empty() and outcome.verdict() == :undecided)
+      or search.first(puzzle, kept, max_steps).0 is not none
+    invariant every each, does_stay in stays {
+      does_stay or must_go(puzzle, placed, stays[..each], max_steps)
     }
+
+    verdict = search.first(puzzle, copy kept + [placed[at]], max_steps).1.verdict()
+    if verdict == :undecided { return :dead_end(none) }
+    if verdict == :buildable { kept.push(placed[at]) }
+    spec before = stays
+    stays.push(verdict == :buildable)
+    prove stays[..at] == before
+    prove every each in 0..at { stays[..each] == before[..each] }
   }
 
   // With nothing kept, it still has to be known that the picture can be built.
