@@ -175,6 +175,33 @@ test "a picture that's commented out doesn't hand its hole and part to the one a
   })
 }
 
+test "other comments end no shape, and an old drawing is replaced" with scenarios {
+  with_tool(() => {
+    write_file("old.svg", `<svg xmlns="http://www.w3.org/2000/svg" width="1" height="1"></svg>`)
+    book = """
+      flips yes
+      {tangram}
+      picture hourglass 0,0 6,0 4,2
+      # its lower half
+        6,4 0,4 2,2
+      #picture window 3,0 6,3 3,6 0,3
+      #  hole 3,2 4,3 3,4 2,3
+      picture fish 0,2 2,0 4,0 6,2 4,4 2,4  # picture 2
+
+      # pictures may have holes
+        hole 2,2 4,0 4,4
+      # part 0,0 1,0 0,1
+        part 6,2 8,0 8,4
+      """
+    expect survey(book, "--svg old.svg") == prints(0, """
+      hourglass: 6 distinct solutions (24 in all)
+      fish: 3 distinct solutions (6 in all)
+      Built 2 of 2 pictures. Unique: 0. Repeats: 0.
+      """)
+    expect read_file("old.svg")?.contains(">fish</text>") == true
+  })
+}
+
 test "a reader that goes away ends the tool with 141" with scenarios {
   with_tool(() => {
     process = start_command("verify one")

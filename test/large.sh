@@ -79,3 +79,25 @@ grep -qxF 'Built 5,000 of 5,000 pictures. Unique: 5,000. Repeats: 2,500.' report
   echo 'picture p 0,0 8,0 8,8 0,8'
 } > crowded
 "$PROGRAM" verify crowded --max-steps 3000000 | grep '^p: impossible.* search finished'
+
+# 3,000 rings, each with a dot in it.
+{
+  echo "piece $(seq -s ' ' -f 'ring%g' 3000) 0,0 3,0 3,3 0,3"
+  echo 'hole 1,1 2,1 2,2 1,2'
+  echo "piece $(seq -s ' ' -f 'dot%g' 3000) 0,0 1,0 1,1 0,1"
+  echo 'picture p 0,0 180,0 180,150 0,150'
+} > rings
+"$PROGRAM" count rings p --max-steps 20000 | grep '^p: .*1 solution'
+
+# 300 dominoes are down, and the second of them leaves an odd area on each side.
+{
+  echo "piece $(seq -s ' ' 400) 0,0 2,0 2,1 0,1"
+  echo 'picture p 0,0 800,0 800,1 0,1'
+} > lane
+seq 300 | awk '{ print $1, "at", ($1 == 2 ? 701 : 2 * $1) ",0" }' > moves
+"$PROGRAM" hint lane p --from moves | grep -xF 'Take back 2, and it can be finished.'
+
+# The foot of the sheet names all 10,000 face-up pieces.
+{ cat marked; echo 'picture speck 0,0 1,0 0,1'; } > unbuilt
+"$PROGRAM" count unbuilt speck --svg drawing.svg | grep -c '^speck: impossible'
+test "$(grep 'font-size="12">' drawing.svg | grep -o ' *[0-9]*[02468][,)]' | wc -l)" = 10000
