@@ -1,8 +1,7 @@
 # Notes
 
 ## Open questions
-1. Is a face-up piece identical to an unmarked one of the same shape? It's taken to be, since "from above it looks like any other". So swapping the two never makes a new solution, and marking a piece never raises a count.
-2. Does `show` say `, face up` where flips aren't allowed? It does. "The wording is as today" is taken to be about the searches' answers and the fault for a flip.
+None.
 
 ## Rules that must always hold
 1. Anything that's called a solution uses every piece once, and covers the silhouette exactly, with no overlaps.
@@ -22,8 +21,11 @@
 - `survey` settles its remark about flips by a second search, with the opposite rule on flips, which ends at its first solution. That solution is never counted or drawn. A picture that's undecided gets no such remark.
 - A difference in area counts as a finished search. It ends before its first step, and every command but `survey` gives both areas.
 - A coordinate beyond 100,000,000 either way is refused, so that the arithmetic stays exact. Nothing else has a limit.
-- A booklet is taken to have under twenty pieces. More are accepted, but a search may then not end in minutes, even for a picture that can be built.
+- A booklet is taken to have under twenty pieces, but more are accepted.
+- Pieces that are only tried in a ring's holes, before the ring has a place, aren't steps. There's at most one such try for every eight steps.
 - Pieces are identical if a permitted move turns one into the other, whatever their names and however they're drawn. So mirror images are identical only if one of them may be flipped.
+- A face-up piece is identical to an unmarked one of the same shape, so marking a piece never raises a count.
+- `show` says `, face up` even where flips aren't allowed.
 - A solution or a hint uses a face-up piece before an identical one that may be flipped, unless their shape is its own mirror image.
 - A hint takes the pieces that are down by their names. So an unmarked piece that lies where its face-up twin has to go is a dead end.
 - Without flips, `check` refuses any `flip`, even of a symmetrical piece.
