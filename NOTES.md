@@ -22,7 +22,7 @@ None.
 - A difference in area counts as a finished search. It ends before its first step, and every command but `survey` gives both areas.
 - A coordinate beyond 100,000,000 either way is refused, so that the arithmetic stays exact. Nothing else has a limit.
 - A booklet is taken to have under twenty pieces, but more are accepted.
-- Pieces that are only tried in a ring's holes, before the ring has a place, aren't steps. There's at most one such try for every eight steps.
+- Pieces that are only tried in a ring's holes, before the ring has a place, aren't steps. A search makes at most 1,000 such tries, and one more for every eight steps.
 - Pieces are identical if a permitted move turns one into the other, whatever their names and however they're drawn. So mirror images are identical only if one of them may be flipped.
 - A face-up piece is identical to an unmarked one of the same shape, so marking a piece never raises a count.
 - `show` says `, face up` even where flips aren't allowed.

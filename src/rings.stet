@@ -26,7 +26,9 @@ pub type Rings {
   resume_at: Int = 0,
 }
 
-// A large hole can be as hard as a picture, so the trials only get a share of the search's steps.
+// A large hole can be as hard as a picture, so the trials only get enough steps for small ones, and
+// then a share of the search's.
+const first_allowance = 1000
 const search_steps_per_trial_step = 8
 
 pub fn Rings.new(puzzle: Puzzle, stock: Stock) -> Rings {
@@ -75,7 +77,7 @@ pub fn Rings.have_unfillable_hole(
   largest = @all.first_where(ring => left[ring.kind] > 0) else return false
   if steps < @resume_at { return false }
 
-  allowance = steps / search_steps_per_trial_step - @spent
+  allowance = first_allowance + steps / search_steps_per_trial_step - @spent
   var trial = Trial { board, stock, left, first_island: left.size, allowance }
   taken = placed.flat_map(each => puzzle.edges_of(each))
   for island in surroundings(puzzle.picture.shape.edges + grid.reversed(taken)).1 {

@@ -3,11 +3,12 @@ import ./brute_force
 import ./samples { copies, hole, puzzle_of, rectangle }
 import ./search
 
-fn rules_out(puzzle: Puzzle, placed: [Placement], steps: Int = 1_000_000) -> Bool {
+fn rules_out(puzzle: Puzzle, placed: [Placement], allowance: Int = 100_000) -> Bool {
   stock = Stock.new(puzzle, puzzle.unused_pieces(placed))
   board = Board.new(puzzle.picture.shape, placed.flat_map(each => puzzle.edges_of(each)))
   var rings = Rings.new(puzzle, stock)
-  rings.have_unfillable_hole(puzzle, placed, board, stock, stock.counts(), steps)
+  rings.spent = first_allowance - allowance
+  rings.have_unfillable_hole(puzzle, placed, board, stock, stock.counts(), steps: 0)
 }
 
 fn rules_out_after(booklet: Str, moves: Str) -> Bool {
@@ -72,7 +73,7 @@ test "two islands have to be as far apart as the holes are" {
 
 test "a trial that's cut short rules nothing out" {
   puzzle = puzzle_of("{frame}\n{copies(4, "d", rectangle(2, 1))}picture p {rectangle(6, 4)}")
-  expect rules_out(puzzle, []) and not rules_out(puzzle, [], steps: each(0, 8, 16))
+  expect rules_out(puzzle, []) and not rules_out(puzzle, [], allowance: each(0, 1, 2))
 
   count = max_depth + 1
   long = "piece long {rectangle(count + 3, 3)}{hole(1, 1, count + 1, 1)}"

@@ -225,17 +225,12 @@ fn tray(area: Int) -> Text {
   "picture p 0,0 10,0 10,{rows} {rest},{rows} {rest},{rows + 1} 0,{rows + 1}"
 }
 
-type Side = Int where 1 <= it <= 3
-
 // What there is for the holes of some rings.
 type Supply = nothing | one_piece | one_picture_hole | cramped_picture_hole | close_picture_holes
 
-test "holes that can't all be filled are soon found out, whatever is short" (
-  width: Side,
-  height: Side,
-  supply: Supply,
-) {
+test "holes that can't all be filled are soon found out, whatever is short" {
   set_time_limit(120s)
+  (width, height, supply) = (each(1..4), each(1..4), each(Supply.all))
   (inside, own) = (width * height, hole(1, 1, width, height))
   (rings, others, holes, more_area) = match supply {
     :nothing => (1, "", "", 0)
