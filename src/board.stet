@@ -1,11 +1,11 @@
 // The part of a silhouette that's still to be filled, and the moves that could fill a corner of it.
 import ./boundary { Corner }
-import ./grid { Edge }
+import ./grid
 import ./octagon { Octagon }
 import ./overlay
+import ./puzzle { Placement, Puzzle }
 import ./region { Region, Spot }
 import ./sectors { Angle }
-import ./shape { Shape }
 import ./stock { Move, Stamp, Stock }
 
 // What's free is all that's in the hull and isn't blocked.
@@ -19,9 +19,10 @@ pub type Board {
 // What it takes to lift a piece off the board again.
 pub type Undo { blocked_count: Size, corners: List<Corner> }
 
-// `taken` has the edges of pieces that are already inside the silhouette, and don't overlap.
-pub fn Board.new(silhouette: Shape, taken: [Edge]) -> Board {
-  free = silhouette.edges + grid.reversed(taken)
+// The pieces that are `placed` have to be inside the silhouette, and not overlap.
+pub fn Board.new(puzzle: Puzzle, placed: [Placement]) -> Board {
+  silhouette = puzzle.picture.shape
+  free = puzzle.free_outline(placed)
   walls = overlay.enclosed(silhouette.frame.edges() + grid.reversed(free))
   hull = Octagon.around(silhouette.region.vertices())
   Board {

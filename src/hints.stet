@@ -149,7 +149,7 @@ fn way_back(puzzle: Puzzle, placed: [Placement], max_steps: Int?) -> Advice {
 
 // The search puts each piece into a corner, and starts with the corners that leave least choice.
 fn next_step(puzzle: Puzzle, placed: [Placement], whole: Solution) -> Advice {
-  board = Board.new(puzzle.picture.shape, whole.edges[..placed.size].flat_map(edges => edges))
+  board = Board.new(puzzle, placed)
   own = boundary.corners(overlay.enclosed(whole.edges[placed.size]))
   corner = board.corners.first_where(free => {
     own.any(each => each.spot == free.spot and fills_convex_angle(each.sectors, free.sectors))

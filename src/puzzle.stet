@@ -17,6 +17,12 @@ pub fn Puzzle.edges_of(self, placement: Placement) -> List<Edge> {
   @pieces[placement.piece].shape.placed(placement.pose, placement.at)
 }
 
+// Returns the edges around what's still to be filled. The pieces that are `placed` have to be
+// inside the silhouette, and not overlap.
+pub fn Puzzle.free_outline(self, placed: [Placement]) -> List<Edge> {
+  @picture.shape.edges + grid.reversed(placed.flat_map(each => @edges_of(each)))
+}
+
 pub fn Puzzle.area_of_pieces(self) -> Area {
   var square_spots: i128 = 0
   for piece in @pieces { square_spots += piece.shape.region.area().square_spots }

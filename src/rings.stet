@@ -79,8 +79,7 @@ pub fn Rings.have_unfillable_hole(
 
   allowance = first_allowance + steps / search_steps_per_trial_step - @spent
   var trial = Trial { board, stock, left, first_island: left.size, allowance }
-  taken = placed.flat_map(each => puzzle.edges_of(each))
-  for island in surroundings(puzzle.picture.shape.edges + grid.reversed(taken)).1 {
+  for island in surroundings(puzzle.free_outline(placed)).1 {
     if island.area().square_spots > largest.area_of_holes { continue }
     trial.stock.add_fixed(island)
     trial.left.push(1)

@@ -5,7 +5,7 @@ import ./search
 
 fn rules_out(puzzle: Puzzle, placed: [Placement], allowance: Int = 100_000) -> Bool {
   stock = Stock.new(puzzle, puzzle.unused_pieces(placed))
-  board = Board.new(puzzle.picture.shape, placed.flat_map(each => puzzle.edges_of(each)))
+  board = Board.new(puzzle, placed)
   var rings = Rings.new(puzzle, stock)
   rings.spent = first_allowance - allowance
   rings.have_unfillable_hole(puzzle, placed, board, stock, stock.counts(), steps: 0)

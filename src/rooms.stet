@@ -1,14 +1,12 @@
 // Pieces that are down can cut what's free into separate rooms, as when one plugs a narrow neck.
 // A piece is joined along its edges, so it lies in just one room.
-import ./grid
 import ./overlay { overlay }
 import ./puzzle { Placement, Puzzle }
 
 // Returns true only if `placed` can't be finished, because no choice of the other pieces has the
 // area of some room. It has to be free of faults, apart from being incomplete.
 pub fn has_misfit(puzzle: Puzzle, placed: [Placement]) -> Bool {
-  taken = placed.flat_map(each => puzzle.edges_of(each))
-  rooms = overlay([puzzle.picture.shape.edges + grid.reversed(taken)])
+  rooms = overlay([puzzle.free_outline(placed)])
   if rooms.size < 2 { return false }
 
   spare = puzzle.unused_pieces(placed).map(piece => puzzle.pieces[piece].shape.region.area())

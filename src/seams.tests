@@ -25,7 +25,7 @@ test "no part of a solution has an unmatched edge" (seed: u32, down: u8) {
   _ = search.run(puzzle, [], search.Limits { solutions: 10 }, solution => {
     placed = solution.placements.filter(each => ((down >> each.piece) & 1) == 1)
     stock = Stock.new(puzzle, puzzle.unused_pieces(placed))
-    board = Board.new(puzzle.picture.shape, placed.flat_map(each => puzzle.edges_of(each)))
+    board = Board.new(puzzle, placed)
     expect not has_unmatched_edge(board.corners, stock, stock.counts())
   })
 }

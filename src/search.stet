@@ -72,7 +72,7 @@ pub fn run<E>(
 
   spare = puzzle.unused_pieces(placed)
   stock = Stock.new(puzzle, spare)
-  var board = Board.new(puzzle.picture.shape, placed.flat_map(each => puzzle.edges_of(each)))
+  var board = Board.new(puzzle, placed)
   var left = stock.counts(), choices = List<Choice>(), found = 0, counted = 0, steps = 0
   var dead_ends = DeadEnds.new(), rings = Rings.new(puzzle, stock), next_survey = steps_per_survey
   var groups: Groups? = if limits.is_distinct { Groups.new(puzzle.picture.shape) } else { none }
