@@ -2,24 +2,24 @@
 // space in a great many ways, and this saves searching what's left again for each of them.
 import ./boundary { Corner }
 
-// The corners of what's free, and the count of each kind of piece that's left. It's kept whole,
-// since a clash of hashes would lose solutions.
-data Position { corners: List<Corner>, left: List<Int> }
+// All that matters about a position: the corners of what's free, and the count of each kind of
+// piece that's left. It's kept whole, since a clash of hashes would lose solutions.
+data Remainder { corners: List<Corner>, left: List<Int> }
 
 // Each position has the number of steps that it took to search.
-pub type DeadEnds { capacity: Int, positions: Map<Position, Int> = Map(), size: Int = 0 }
+pub type DeadEnds { capacity: Int, positions: Map<Remainder, Int> = Map(), size: Int = 0 }
 
 // Once it holds `capacity` corners and counts, it forgets the cheaper half. That can slow the
 // search down, but can't change its solutions. The default takes a few hundred megabytes.
 pub fn DeadEnds.new(capacity: Int = 8_000_000) -> DeadEnds { DeadEnds { capacity } }
 
 pub fn DeadEnds.has(self, corners: [Corner], left: [Int]) -> Bool {
-  @positions.has(Position { corners, left })
+  @positions.has(Remainder { corners, left })
 }
 
 pub fn DeadEnds.add(edit self, corners: [Corner], left: [Int], steps: Int) {
   if @size >= @capacity { @forget_cheaper_half() }
-  @positions[Position { corners, left }] = steps
+  @positions[Remainder { corners, left }] = steps
   @size += corners.size + left.size
 }
 

@@ -7,7 +7,8 @@ import ./board { Board }
 import ./dead_ends { DeadEnds }
 import ./grid { Edge }
 import ./overlay
-import ./puzzle { Placement, Puzzle }
+import ./position { Position }
+import ./puzzle { Puzzle }
 import ./region { Region, Spot }
 import ./stock { Stock }
 
@@ -62,24 +63,16 @@ fn surroundings(edges: [Edge]) -> (Region, List<Region>) {
   (outside, regions)
 }
 
-// Returns true only if `placed` can't be finished, because the holes of the rings that are left
-// can't all be filled. `board` and `left` are for the same position, and the search has taken
-// `steps` so far.
-pub fn Rings.have_unfillable_hole(
-  edit self,
-  puzzle: Puzzle,
-  placed: [Placement],
-  board: Board,
-  stock: Stock,
-  left: [Int],
-  steps: Int,
-) -> Bool {
+// Returns true only if the position can't be finished, because the holes of the rings that are left
+// can't all be filled. The search has taken `steps` so far.
+pub fn Rings.have_unfillable_hole(edit self, position: Position, steps: Int) -> Bool {
+  Position { board, stock, left, .. } = position
   largest = @all.first_where(ring => left[ring.kind] > 0) else return false
   if steps < @resume_at { return false }
 
   allowance = first_allowance + steps / search_steps_per_trial_step - @spent
   var trial = Trial { board, stock, left, first_island: left.size, allowance }
-  for island in surroundings(puzzle.free_outline(placed)).1 {
+  for island in surroundings(position.free_outline()).1 {
     if island.area().square_spots > largest.area_of_holes { continue }
     trial.stock.add_fixed(island)
     trial.left.push(1)

@@ -1,14 +1,14 @@
 import ./arrangement
 import ./brute_force
+import ./puzzle { Placement }
 import ./samples { copies, hole, puzzle_of, rectangle }
 import ./search
 
 fn rules_out(puzzle: Puzzle, placed: [Placement], allowance: Int = 100_000) -> Bool {
-  stock = Stock.new(puzzle, puzzle.unused_pieces(placed))
-  board = Board.new(puzzle, placed)
-  var rings = Rings.new(puzzle, stock)
+  position = Position.new(puzzle, placed)
+  var rings = Rings.new(puzzle, position.stock)
   rings.spent = first_allowance - allowance
-  rings.have_unfillable_hole(puzzle, placed, board, stock, stock.counts(), steps: 0)
+  rings.have_unfillable_hole(position, steps: 0)
 }
 
 fn rules_out_after(booklet: Str, moves: Str) -> Bool {

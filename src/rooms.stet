@@ -1,16 +1,16 @@
 // Pieces that are down can cut what's free into separate rooms, as when one plugs a narrow neck.
 // A piece is joined along its edges, so it lies in just one room.
 import ./overlay { overlay }
-import ./puzzle { Placement, Puzzle }
+import ./position { Position }
 
-// Returns true only if `placed` can't be finished, because no choice of the other pieces has the
-// area of some room. It has to be free of faults, apart from being incomplete.
-pub fn has_misfit(puzzle: Puzzle, placed: [Placement]) -> Bool {
-  rooms = overlay([puzzle.free_outline(placed)])
+// Returns true only if the position can't be finished, because no choice of the pieces that are
+// left has the area of some room.
+pub fn has_misfit(position: Position) -> Bool {
+  rooms = overlay([position.free_outline()])
   if rooms.size < 2 { return false }
 
-  spare = puzzle.unused_pieces(placed).map(piece => puzzle.pieces[piece].shape.region.area())
-  possible = totals(spare.map(area => area.square_spots)) else return false
+  areas = position.areas_of_pieces_left().map(area => area.square_spots)
+  possible = totals(areas) else return false
   rooms.any(room => not possible.has(room.region.area().square_spots))
 }
 

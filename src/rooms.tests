@@ -7,14 +7,15 @@ test "a room has to have the area of some of the pieces that are left" {
   pieces = "piece dot {rectangle(1, 1)}\n{copies(2, "bar", rectangle(3, 1))}"
   puzzle = puzzle_of("{pieces}picture p {rectangle(7, 1)}")
   x = each(0..7)
-  expect has_misfit(puzzle, arrangement.parse(puzzle, "dot at {x},0")) == (x % 3 != 0)
+  placed = arrangement.parse(puzzle, "dot at {x},0")
+  expect has_misfit(Position.new(puzzle, placed)) == (x % 3 != 0)
 }
 
 test "no part of a solution has a misfit" (seed: u32, down: u8) {
   puzzle = puzzle_of(brute_force.sample(seed).booklet)
   _ = search.run(puzzle, [], search.Limits { solutions: 10 }, solution => {
     placed = solution.placements.filter(each => ((down >> each.piece) & 1) == 1)
-    expect not has_misfit(puzzle, placed)
+    expect not has_misfit(Position.new(puzzle, placed))
   })
 }
 
@@ -35,5 +36,6 @@ test "the totals are those of every choice of areas" (sizes: Areas) {
 test "too many totals are no reason to give up on a picture" {
   bars = List.filled_by(20, at => "piece bar{at} {rectangle(1 << at, 1)}\n").join("")
   puzzle = puzzle_of("{bars}picture p {rectangle((1 << 20) - 1, 1)}")
-  expect not has_misfit(puzzle, arrangement.parse(puzzle, "bar0 at {1 << 19},0"))
+  placed = arrangement.parse(puzzle, "bar0 at {1 << 19},0")
+  expect not has_misfit(Position.new(puzzle, placed))
 }

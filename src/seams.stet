@@ -1,18 +1,19 @@
 // In a solution, every stretch of an outline lies along another outline: a piece's, or that of
 // what's free. A slanted stretch can only lie along a slanted one, and a straight along a straight.
 import ./boundary { Corner }
+import ./position { Position }
 import ./sectors { Direction }
-import ./stock { Stock }
 
 const straight: [Direction; 4] = [0, 2, 4, 6]
 const slanted: [Direction; 4] = [1, 3, 5, 7]
 
-// Returns true only if what's free can't be filled, because one outline has more straight or
-// slanted edge than all the others together. `left` has the count of each kind of piece.
-pub fn has_unmatched_edge(free: [Corner], stock: Stock, left: [Int]) -> Bool {
+// Returns true only if the position can't be finished, because one outline has more straight or
+// slanted edge than all the others together.
+pub fn has_unmatched_edge(position: Position) -> Bool {
+  stock = position.stock
   [straight, slanted].any(directions => {
-    var longest = length(free, directions), total = longest
-    for kind, count in left {
+    var longest = length(position.board.corners, directions), total = longest
+    for kind, count in position.left {
       if count == 0 { continue }
       own = length(stock.stamps[stock.stamps_of(kind)[0]].corners, directions)
       longest = max(longest, own)

@@ -1,4 +1,3 @@
-import ./board { Board }
 import ./boundary
 import ./brute_force
 import ./model
@@ -24,16 +23,19 @@ test "no part of a solution has an unmatched edge" (seed: u32, down: u8) {
   puzzle = puzzle_of(brute_force.sample(seed).booklet)
   _ = search.run(puzzle, [], search.Limits { solutions: 10 }, solution => {
     placed = solution.placements.filter(each => ((down >> each.piece) & 1) == 1)
-    stock = Stock.new(puzzle, puzzle.unused_pieces(placed))
-    board = Board.new(puzzle, placed)
-    expect not has_unmatched_edge(board.corners, stock, stock.counts())
+    expect not has_unmatched_edge(Position.new(puzzle, placed))
   })
 }
 
 test "only the pieces that are left can match an edge" {
-  puzzle = puzzle_of("piece dot 0,0 1,0 1,1 0,1\npiece a b 0,0 1,0 0,1\npicture p 0,0 2,0 0,2")
-  stock = Stock.new(puzzle, [0, 1, 2])
-  halves = each(0..3)
-  expect has_unmatched_edge(boundary.corners(puzzle.picture.shape.region), stock, [1, halves])
-    == (halves < 2)
+  // Each half that's used up goes in a part of its own, above the triangle.
+  used = each(0..3)
+  parts = List.filled_by(used, at => "\npart {at},-2 {at + 1},-2 {at},-1").join("")
+  pieces = "piece dot 0,0 1,0 1,1 0,1\npiece a b 0,0 1,0 0,1"
+  puzzle = puzzle_of("{pieces}\npicture p 0,0 2,0 0,2{parts}")
+  var position = Position.new(puzzle, [])
+  for _ in 0..used { _ = position.make(position.moves()[0]) }
+
+  expect position.left == [1, 2 - used] and position.board.corners.size == 3
+  expect has_unmatched_edge(position) == (used > 0)
 }

@@ -1,13 +1,14 @@
 // Fills a silhouette corner by corner, and backs up when a corner can't be filled.
-import ./board { Board, Undo }
+import ./board { Undo }
 import ./dead_ends { DeadEnds }
 import ./groups { Groups }
+import ./position { Position }
 import ./puzzle { Placement, Puzzle }
 import ./rings { Rings }
 import ./rooms
 import ./seams
 import ./solution { Solution }
-import ./stock { Move, Stock }
+import ./stock { Move }
 
 // A step puts down one piece. None means that there's no limit. With `is_distinct`, a solution
 // that's alike to an earlier one isn't passed on, and doesn't count toward `solutions`.
@@ -37,7 +38,7 @@ pub fn Outcome.verdict(self) -> Verdict {
 const steps_per_survey = 1000
 
 // A move that has been made, and the others for the same corner that are still to be tried.
-data Choice { move: Move, undo: Undo, untried: List<Move>, found_before: Int, steps_before: Int }
+data Choice { undo: Undo, untried: List<Move>, found_before: Int, steps_before: Int }
 
 // Passes each solution that's counted to `on_solution` once, with its pieces in the order that they
 // were put down. The search builds on `placed`, which has to be free of faults, apart from being
@@ -70,11 +71,9 @@ pub fn run<E>(
     return Outcome { found: 0, counted: 0, steps: 0, ending: :finished }
   }
 
-  spare = puzzle.unused_pieces(placed)
-  stock = Stock.new(puzzle, spare)
-  var board = Board.new(puzzle, placed)
-  var left = stock.counts(), choices = List<Choice>(), found = 0, counted = 0, steps = 0
-  var dead_ends = DeadEnds.new(), rings = Rings.new(puzzle, stock), next_survey = steps_per_survey
+  var position = Position.new(puzzle, placed), choices = List<Choice>()
+  var found = 0, counted = 0, steps = 0, dead_ends = DeadEnds.new()
+  var rings = Rings.new(puzzle, position.stock), next_survey = steps_per_survey
   var groups: Groups? = if limits.is_distinct { Groups.new(puzzle.picture.shape) } else { none }
   loop {
     invariant min(found, 1) <= counted <= found
@@ -86,17 +85,16 @@ pub fn run<E>(
     }
 
     var untried = List<Move>()
-    if choices.size == spare.size {
-      placements = copy placed + stock.placements(choices.map(choice => choice.move))
-      solution = Solution.of(puzzle, placements) else panic("a full board is a solution")
+    if position.has_every_piece_down() {
+      solution = Solution.of(puzzle, position.placements()) else panic("a full board is a solution")
       found += 1
       is_new = if edit groups is some(known) { known.add(solution) } else { true }
       if is_new {
         on_solution(solution)
         counted += 1
       }
-    } else if not dead_ends.has(board.corners, left) {
-      untried = board.moves(stock, left)
+    } else if not dead_ends.has(position.board.corners, position.left) {
+      untried = position.moves()
     }
 
     // The first position that this backs out of had no moves, so it isn't worth remembering.
@@ -104,20 +102,18 @@ pub fn run<E>(
     while untried.is_empty() {
       last = choices.pop() else return Outcome { found, counted, steps, ending: :finished }
       if had_moves and found == last.found_before {
-        dead_ends.add(board.corners, left, steps - last.steps_before)
+        dead_ends.add(position.board.corners, position.left, steps - last.steps_before)
       }
 
       had_moves = true
-      left[last.move.kind] += 1
-      board.lift(take last.undo)
+      position.take_back(take last.undo)
       untried = take last.untried
 
       // If a survey rules a position out, the one before is surveyed too, and so on to the cause.
       if steps >= next_survey and not untried.is_empty() {
-        down = copy placed + stock.placements(choices.map(choice => choice.move))
-        if seams.has_unmatched_edge(board.corners, stock, left)
-            or rooms.has_misfit(puzzle, down)
-            or rings.have_unfillable_hole(puzzle, down, board, stock, left, steps) {
+        if seams.has_unmatched_edge(position)
+            or rooms.has_misfit(position)
+            or rings.have_unfillable_hole(position, steps) {
           untried.clear()
         } else {
           next_survey = steps + steps_per_survey
@@ -133,16 +129,8 @@ pub fn run<E>(
       return Outcome { found, counted, steps, ending: :out_of_steps }
     }
 
-    move = untried.remove(0)
-    left[move.kind] -= 1
-    choices.push(Choice {
-      move,
-      undo: board.place(stock.stamps[move.stamp], move.shift),
-      untried,
-      found_before: found,
-      steps_before: steps,
-    })
-
+    undo = position.make(untried.remove(0))
+    choices.push(Choice { undo, untried, found_before: found, steps_before: steps })
     steps += 1
   }
 }
