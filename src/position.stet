@@ -6,7 +6,7 @@ import ./region { Area }
 import ./stock { Move, Stock }
 
 pub type Position {
-  puzzle: read Puzzle,
+  pub readonly puzzle: read Puzzle,
   // The pieces that were down at the start, and the moves that have been made since.
   given: [Placement],
   made: List<Move> = [],

@@ -32,7 +32,8 @@ pub type Rings {
 const first_allowance = 1000
 const search_steps_per_trial_step = 8
 
-pub fn Rings.new(puzzle: Puzzle, stock: Stock) -> Rings {
+pub fn Rings.new(start: Position) -> Rings {
+  Position { puzzle, stock, .. } = start
   all = List.filled_by(stock.counts().size, kind => ring_of(puzzle, stock, kind))
   Rings { all: all.filter_map(ring => ring).sorted_by(ring => -ring.area_of_holes) }
 }

@@ -6,7 +6,7 @@ import ./search
 
 fn rules_out(puzzle: Puzzle, placed: [Placement], allowance: Int = 100_000) -> Bool {
   position = Position.new(puzzle, placed)
-  var rings = Rings.new(puzzle, position.stock)
+  var rings = Rings.new(position)
   rings.spent = first_allowance - allowance
   rings.have_unfillable_hole(position, steps: 0)
 }

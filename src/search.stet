@@ -3,10 +3,8 @@ import ./board { Undo }
 import ./dead_ends { DeadEnds }
 import ./groups { Groups }
 import ./position { Position }
+import ./pruning { Pruner }
 import ./puzzle { Placement, Puzzle }
-import ./rings { Rings }
-import ./rooms
-import ./seams
 import ./solution { Solution }
 import ./stock { Move }
 
@@ -33,9 +31,6 @@ pub fn Outcome.verdict(self) -> Verdict {
 
   if @found > 0 { :buildable } else if @ending == :finished { :impossible } else { :undecided }
 }
-
-// A survey of the whole position costs far more than a step, so it's only made now and then.
-const steps_per_survey = 1000
 
 // A move that has been made, and the others for the same corner that are still to be tried.
 data Choice { undo: Undo, untried: List<Move>, found_before: Int, steps_before: Int }
@@ -73,7 +68,7 @@ pub fn run<E>(
 
   var position = Position.new(puzzle, placed), choices = List<Choice>()
   var found = 0, counted = 0, steps = 0, dead_ends = DeadEnds.new()
-  var rings = Rings.new(puzzle, position.stock), next_survey = steps_per_survey
+  var pruner = Pruner.new(position)
   var groups: Groups? = if limits.is_distinct { Groups.new(puzzle.picture.shape) } else { none }
   loop {
     invariant min(found, 1) <= counted <= found
@@ -108,17 +103,7 @@ pub fn run<E>(
       had_moves = true
       position.take_back(take last.undo)
       untried = take last.untried
-
-      // If a survey rules a position out, the one before is surveyed too, and so on to the cause.
-      if steps >= next_survey and not untried.is_empty() {
-        if seams.has_unmatched_edge(position)
-            or rooms.has_misfit(position)
-            or rings.have_unfillable_hole(position, steps) {
-          untried.clear()
-        } else {
-          next_survey = steps + steps_per_survey
-        }
-      }
+      if not untried.is_empty() and pruner.gives_up_on(position, steps) { untried.clear() }
     }
 
     if counted == limits.solutions {

@@ -1,4 +1,5 @@
 import ./brute_force { Partition, Sample }
+import ./pruning { steps_per_check }
 import ./samples { bent_fours, copies, hole, pentominoes, puzzle_of, rectangle, tangram }
 
 fn search(text: Str, limits: Limits = Limits {}) -> Outcome {
@@ -70,7 +71,7 @@ test "giving up on misfits loses no solution" {
   // Each half has 36 solutions, and a domino that's half in the neck leaves both with an odd area.
   dumbbell = "{rectangle(4, 4)}\npart 4,1 6,1 6,2 4,2\npart 6,0 10,0 10,4 6,4"
   outcome = search("{copies(17, "d", rectangle(2, 1))}picture p {dumbbell}")
-  expect outcome.found == 36 * 36 and outcome.steps > 3 * steps_per_survey
+  expect outcome.found == 36 * 36 and outcome.steps > 3 * steps_per_check
 }
 
 test "a search stops when it has found enough" {
@@ -191,12 +192,12 @@ test "marking some twins leaves just the solutions that have enough of them unfl
   expect outcome.found == expected and outcome.ending == :finished
 
   // With twins of both kinds, it goes on long enough to remember dead ends and look for misfits.
-  if marks < 12 { expect outcome.steps > steps_per_survey }
+  if marks < 12 { expect outcome.steps > steps_per_check }
 }
 
 // Expects a booklet to be impossible with the pentominoes added, and not just by its area.
 fn expect_soon_impossible(booklet: Str) {
-  outcome = search("{pentominoes}\n{booklet}", Limits { steps: 5 * steps_per_survey })
+  outcome = search("{pentominoes}\n{booklet}", Limits { steps: 5 * steps_per_check })
   expect outcome.verdict() == :impossible and outcome.steps > 0
 }
 
