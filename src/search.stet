@@ -1,12 +1,10 @@
-// Fills a silhouette corner by corner, and backs up when a corner can't be filled.
-import ./board { Undo }
-import ./dead_ends { DeadEnds }
+// Finds and counts a puzzle's solutions, by filling its silhouette corner by corner. The moves come
+// from backtracking.stet, and the reasons to give up on a position early are in pruning.stet.
+import ./backtracking { Backtracker }
 import ./groups { Groups }
 import ./position { Position }
-import ./pruning { Pruner }
 import ./puzzle { Placement, Puzzle }
 import ./solution { Solution }
-import ./stock { Move }
 
 // A step puts down one piece. None means that there's no limit. With `is_distinct`, a solution
 // that's alike to an earlier one isn't passed on, and doesn't count toward `solutions`.
@@ -32,8 +30,26 @@ pub fn Outcome.verdict(self) -> Verdict {
   if @found > 0 { :buildable } else if @ending == :finished { :impossible } else { :undecided }
 }
 
-// A move that has been made, and the others for the same corner that are still to be tried.
-data Choice { undo: Undo, untried: List<Move>, found_before: Int, steps_before: Int }
+// The solutions that a search has found. With `groups`, only the first of each group is counted.
+type Tally { found: Size = 0, counted: Size = 0, groups: Groups? }
+  claim min(@found, 1) <= @counted <= @found
+  claim if @found == 0 and @groups is some(known) { known.is_empty() }
+
+fn Tally.new(puzzle: Puzzle, is_distinct: Bool) -> Tally {
+  Tally { groups: if is_distinct { Groups.new(puzzle.picture.shape) } else { none } }
+}
+
+// Returns whether the solution is counted.
+fn Tally.add(edit self, solution: Solution) -> Bool {
+  is_counted = if edit @groups is some(known) { known.add(solution) } else { true }
+  @found += 1
+  if is_counted { @counted += 1 }
+  is_counted
+}
+
+fn Tally.outcome(self, steps: Int, ending: Ending) -> Outcome {
+  Outcome { found: @found, counted: @counted, steps, ending }
+}
 
 // Passes each solution that's counted to `on_solution` once, with its pieces in the order that they
 // were put down. The search builds on `placed`, which has to be free of faults, apart from being
@@ -66,57 +82,26 @@ pub fn run<E>(
     return Outcome { found: 0, counted: 0, steps: 0, ending: :finished }
   }
 
-  var position = Position.new(puzzle, placed), choices = List<Choice>()
-  var found = 0, counted = 0, steps = 0, dead_ends = DeadEnds.new()
-  var pruner = Pruner.new(position)
-  var groups: Groups? = if limits.is_distinct { Groups.new(puzzle.picture.shape) } else { none }
+  var walk = Backtracker.new(Position.new(puzzle, placed))
+  var tally = Tally.new(puzzle, limits.is_distinct)
   loop {
-    invariant min(found, 1) <= counted <= found
-    invariant if found == 0 and groups is some(known) { known.is_empty() }
-    invariant (groups is not none) == limits.is_distinct
+    invariant (tally.groups is not none) == limits.is_distinct
     invariant if limits.is_distinct {
-      Groups.add.calls.size == found
-        and counted == Groups.add.calls.count(call => call.result == true)
+      Groups.add.calls.size == tally.found
+        and tally.counted == Groups.add.calls.count(call => call.result == true)
     }
 
-    var untried = List<Move>()
-    if position.has_every_piece_down() {
-      solution = Solution.of(puzzle, position.placements()) else panic("a full board is a solution")
-      found += 1
-      is_new = if edit groups is some(known) { known.add(solution) } else { true }
-      if is_new {
-        on_solution(solution)
-        counted += 1
-      }
-    } else if not dead_ends.has(position.board.corners, position.left) {
-      untried = position.moves()
+    if walk.position.has_every_piece_down() {
+      placements = walk.position.placements()
+      solution = Solution.of(puzzle, placements) else panic("a full board is a solution")
+      if tally.add(solution) { on_solution(solution) }
     }
 
-    // The first position that this backs out of had no moves, so it isn't worth remembering.
-    var had_moves = false
-    while untried.is_empty() {
-      last = choices.pop() else return Outcome { found, counted, steps, ending: :finished }
-      if had_moves and found == last.found_before {
-        dead_ends.add(position.board.corners, position.left, steps - last.steps_before)
-      }
-
-      had_moves = true
-      position.take_back(take last.undo)
-      untried = take last.untried
-      if not untried.is_empty() and pruner.gives_up_on(position, steps) { untried.clear() }
-    }
-
-    if counted == limits.solutions {
-      return Outcome { found, counted, steps, ending: :found_enough }
-    }
-
-    if steps == limits.steps {
-      return Outcome { found, counted, steps, ending: :out_of_steps }
-    }
-
-    undo = position.make(untried.remove(0))
-    choices.push(Choice { undo, untried, found_before: found, steps_before: steps })
-    steps += 1
+    // A search with nothing left to try has finished, even if it has just reached a limit.
+    if not walk.find_move() { return tally.outcome(walk.steps, :finished) }
+    if tally.counted == limits.solutions { return tally.outcome(walk.steps, :found_enough) }
+    if walk.steps == limits.steps { return tally.outcome(walk.steps, :out_of_steps) }
+    walk.step()
   }
 }
 
