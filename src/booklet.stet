@@ -12,7 +12,6 @@ pub fn Booklet.puzzle(self, picture: Picture) -> Puzzle {
 pub fn parse(text: Str) -> Booklet {
   var pieces = List<Piece>(), pictures = List<Picture>(), allows_flips: Bool? = none
   var piece_names = Set<Text>(), picture_names = Set<Text>(), face_up_lines = List<Entry>()
-  refuse_orphans(text)
   for entry in entries(text) {
     keyword = entry.words[0]
     match keyword.text {
@@ -53,54 +52,55 @@ pub fn parse(text: Str) -> Booklet {
   Booklet { pieces, allows_flips: allows_flips else false, pictures }
 }
 
-// A `piece` or `picture` line that's commented out still ends the shape above. Otherwise the rest
-// of its lines would join that shape.
-fn refuse_orphans(text: Str) {
-  var is_after_shape = false, ended_by: Int? = none
-  for line in lines.read(text) {
-    match line {
-      :comment(first) => if is_after_shape and starts_shape(first) { ended_by = first.line }
-      :words(words) => {
-        first = words[0]
-        if not changes_shape(first) and not first.looks_like_point() {
-          (is_after_shape, ended_by) = (starts_shape(first), none)
-        } else if ended_by is some(number) {
-          fail first.mistake(
-            "this line can't continue a shape, as the comment on line {number} has ended it"
-          )
-        }
-      }
-    }
-  }
-}
-
 fn starts_shape(word: Word) -> Bool { word.text is "piece" | "picture" }
 fn changes_shape(word: Word) -> Bool { word.text is "hole" | "part" }
 
 // A statement, and the `hole` and `part` statements that follow it. Each starts with its keyword.
 data Entry { words: List<Word>, changes: List<List<Word>> = [] }
 
-fn entries(text: Str) -> List<Entry> {
-  var found = List<Entry>()
-  for words in statements(text) {
-    if changes_shape(words[0]) and found.last() is some(last) and starts_shape(last.words[0]) {
-      found[found.size - 1].changes.push(words)
-    } else {
-      found.push(Entry { words })
-    }
-  }
+fn Entry.is_shape(self) -> Bool { starts_shape(@words[0]) }
 
-  found
+// Corners continue any statement, but a `hole` or a `part` only continues a shape.
+fn Entry.is_continued_by(self, first: Word) -> Bool {
+  first.looks_like_point() or (changes_shape(first) and @is_shape())
 }
 
-// A line that starts with a corner continues the one before it.
-fn statements(text: Str) -> List<List<Word>> {
-  var found = List<List<Word>>()
-  for words in lines.split(text) {
-    if words[0].looks_like_point() and not found.is_empty() {
-      found[found.size - 1].extend(words)
-    } else {
-      found.push(words)
+fn Entry.add_line(edit self, take words: List<Word>) {
+  if changes_shape(words[0]) {
+    @changes.push(words)
+  } else if @changes.is_empty() {
+    @words.append(words)
+  } else {
+    @changes[@changes.size - 1].append(words)
+  }
+}
+
+// Groups the lines into entries. A `piece` or `picture` line that's commented out still ends the
+// shape above, and a line that would continue that shape is refused.
+//
+// All the lines are grouped before any entry is read, so that refusal comes before other mistakes.
+// It may be their cause, as when the comment has cut a list of corners short.
+fn entries(text: Str) -> List<Entry> {
+  var found = List<Entry>(), ended_by: Int? = none
+  for line in take lines.read(text) {
+    match take line {
+      :comment(first) => {
+        is_in_shape = found.last() is some(last) and last.is_shape()
+        if is_in_shape and starts_shape(first) { ended_by = first.line }
+      }
+      :words(words) if found.last() is some(last) and last.is_continued_by(words[0]) => {
+        if ended_by is some(number) {
+          fail words[0].mistake(
+            "this line can't continue a shape, as the comment on line {number} has ended it"
+          )
+        }
+
+        found[found.size - 1].add_line(words)
+      }
+      :words(words) => {
+        found.push(Entry { words })
+        ended_by = none
+      }
     }
   }
 

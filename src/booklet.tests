@@ -89,6 +89,12 @@ test "each mistake names its line" {
   }
 }
 
+test "a line that a comment has cut off is reported before a mistake above it" {
+  cut_off = "picture p 0,0 3,0 3,3 0,3\n# picture q 0,0 4,0 4,4 0,4\n\n  hole 1,1 2,1 2,2 1,2"
+  expect mistake_in("{each("piece a 0,0 2,0 0,1", "flips maybe", "peace a")}\n{cut_off}")
+    == "5: this line can't continue a shape, as the comment on line 3 has ended it"
+}
+
 test "a damaged booklet doesn't crash or hang the reader" (position: u16, new_byte: u8?) {
   var input = copy sample.bytes
   index = Int(position) % input.size

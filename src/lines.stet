@@ -8,12 +8,13 @@ pub data Word { text: Str, line: Int }
 // A mistake in a file. It has no line if it's about the file as a whole.
 pub data Mistake { line: Int?, message: Text }
 
-// A line that's only a comment is known by its first word, after any # signs and spaces.
-pub type Line = words(List<Word>) | comment(first: Word)
+// What a line holds. A line that's only a comment is known by its first word, after any # signs and
+// spaces.
+pub type Content = words(List<Word>) | comment(first: Word)
 
-// Returns each line that has any words.
-pub fn read(text: Str) -> List<Line> {
-  var lines = List<Line>()
+// Returns the content of each line that has any words.
+pub fn read(text: Str) -> List<Content> {
+  var lines = List<Content>()
   for index, line in text.lines().flat_map(line => unicode.split_where(line, is_line_break)) {
     words = line.cut('#').0.words().map(word => Word { text: word, line: index + 1 })
     if not words.is_empty() {
