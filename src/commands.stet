@@ -228,7 +228,7 @@ pub fn hint(
     }
     :dead_end(stays) => {
       say(wording.dead_end(puzzle))
-      say(wording.way_back(puzzle, placed, stays))
+      say(wording.what_to_take_back(puzzle, placed, stays))
       sheet.add(scene.of_arrangement(puzzle, placed))
       :no
     }

@@ -1,4 +1,6 @@
 // Works out what a player should do next.
+part hints_proofs
+
 import ./board { Board }
 import ./boundary
 import ./faults { Fault }
@@ -31,14 +33,6 @@ spec fn staying(placed: [Placement], stays: [Bool]) -> [Placement] {
   if stays[last] { earlier + [placed[last]] } else { earlier }
 }
 
-proof fn all_stay(placed: [Placement], stays: [Bool]) {
-  require stays.size <= placed.size, every each in stays { each }
-
-  claim staying(placed, stays) == placed[..stays.size]
-
-  if not stays.is_empty() { all_stay(placed, stays[..stays.size - 1]) }
-}
-
 // Whether the next placement is known to be a dead end, after the earlier ones that stay.
 spec fn must_go(puzzle: Puzzle, placed: [Placement], earlier: [Bool], max_steps: Int?) -> Bool {
   earlier.size < placed.size
@@ -47,14 +41,17 @@ spec fn must_go(puzzle: Puzzle, placed: [Placement], earlier: [Bool], max_steps:
       == :impossible
 }
 
+// None of the pieces that `stays` takes back could have stayed.
+spec fn all_must_go(puzzle: Puzzle, placed: [Placement], stays: [Bool], max_steps: Int?) -> Bool {
+  every at, does_stay in stays { does_stay or must_go(puzzle, placed, stays[..at], max_steps) }
+}
+
 // What stays can be finished, and no piece that's taken back could have stayed.
 spec fn is_way_back(puzzle: Puzzle, placed: [Placement], stays: [Bool], max_steps: Int?) -> Bool {
   stays.size == placed.size
     and stays.has(false)
     and search.first(puzzle, staying(placed, stays), max_steps).0 is not none
-    and every at, does_stay in stays {
-      does_stay or must_go(puzzle, placed, stays[..at], max_steps)
-    }
+    and all_must_go(puzzle, placed, stays, max_steps)
 }
 
 pub fn advise(puzzle: Puzzle, placed: [Placement], max_steps: Int?) -> Advice {
@@ -91,9 +88,10 @@ pub fn advise(puzzle: Puzzle, placed: [Placement], max_steps: Int?) -> Advice {
   way_back(puzzle, placed, max_steps)
 }
 
+// The pieces are judged in order. One stays if the picture can be finished with it and the earlier
+// ones that stay. All those before the first wrong one do, so they need no searches of their own.
 fn way_back(puzzle: Puzzle, placed: [Placement], max_steps: Int?) -> Advice {
-  proved require not placed.is_empty()
-  proved require search.first(puzzle, placed, max_steps).1.verdict() == :impossible
+  proved require not placed.is_empty() and verdict_from(puzzle, placed, max_steps) == :impossible
   claim match result {
     :dead_end(some(stays)) => is_way_back(puzzle, placed, stays, max_steps)
     :dead_end(none) => true
@@ -101,50 +99,95 @@ fn way_back(puzzle: Puzzle, placed: [Placement], max_steps: Int?) -> Advice {
     else => false
   }
 
-  // If the first few pieces can stay together, none of them needs a search of its own. They're
-  // found from the end, since a search with more pieces down is far quicker.
-  var keep = placed.size - 1, with_next = Verdict.impossible
-  var outcome = search.first(puzzle, placed[..keep], max_steps).1
-  while keep > 0 and outcome.verdict() != :buildable {
-    invariant 0 <= keep < placed.size and with_next != :buildable
-    invariant outcome == search.first(puzzle, placed[..keep], max_steps).1
-    invariant with_next == search.first(puzzle, placed[..keep + 1], max_steps).1.verdict()
+  match find_blame(puzzle, placed, max_steps) {
+    :picture(outcome) => :no_solution(outcome)
+    :move(wrong) => :dead_end(which_stay(puzzle, placed, wrong, max_steps))
+    :first_move_or_picture => {
+      // Only a piece that can stay shows that the picture can be built.
+      stays = which_stay(puzzle, placed, 0, max_steps)
+      :dead_end(if stays?.has(true) == true { stays } else { none })
+    }
+    :unknown => :dead_end(none)
+  }
+}
 
-    with_next = outcome.verdict()
-    keep -= 1
-    outcome = search.first(puzzle, placed[..keep], max_steps).1
+// Where an arrangement that can't be finished first goes wrong.
+type Blame =
+  // The picture is impossible.
+  | picture(Outcome)
+  // It can be finished with all the moves before this one, but not with this one too.
+  | move(index: Size)
+  // It can't be finished with the first move, and the search from an empty board was stopped.
+  | first_move_or_picture
+  // A search that would have told was stopped.
+  | unknown
+
+// It takes pieces off from the end, since a search with more of them down is far quicker.
+fn find_blame(puzzle: Puzzle, placed: [Placement], max_steps: Int?) -> Blame {
+  proved require not placed.is_empty() and verdict_from(puzzle, placed, max_steps) == :impossible
+  claim match result {
+    :picture(_) => verdict_from(puzzle, placed[..0], max_steps) == :impossible
+    :move(index) => index < placed.size
+      and search.first(puzzle, placed[..index], max_steps).0 is not none
+      and verdict_from(puzzle, placed[..index + 1], max_steps) == :impossible
+    :first_move_or_picture => verdict_from(puzzle, placed[..1], max_steps) == :impossible
+    :unknown => true
   }
 
-  if outcome.verdict() == :impossible { return :no_solution(outcome) }
-  if with_next == :undecided { return :dead_end(none) }
+  var was_dead_end = true  // Whether that's known of the pieces that were tried last.
+  for count in reverse 1..placed.size {
+    invariant was_dead_end == (verdict_from(puzzle, placed[..count], max_steps) == :impossible)
 
-  var kept = copy placed[..keep], stays = List.filled(keep, true)
-  proof all_stay(placed, stays)
-  prove staying(placed, stays) + [placed[keep]] == placed[..keep + 1]
-  prove must_go(puzzle, placed, stays, max_steps)
-  spec start = stays
-  stays.push(false)
-  prove stays[..keep] == start
-  for at in keep + 1..placed.size {
-    invariant stays.size == at and not stays[keep] and kept == staying(placed, stays)
-    invariant (kept.is_empty() and outcome.verdict() == :undecided)
-      or search.first(puzzle, kept, max_steps).0 is not none
-    invariant every each, does_stay in stays {
-      does_stay or must_go(puzzle, placed, stays[..each], max_steps)
+    verdict = verdict_from(puzzle, placed[..count], max_steps)
+    if verdict == :buildable {
+      return if was_dead_end { :move(count) } else { :unknown }
     }
 
-    verdict = search.first(puzzle, copy kept + [placed[at]], max_steps).1.verdict()
-    if verdict == :undecided { return :dead_end(none) }
-    if verdict == :buildable { kept.push(placed[at]) }
-    spec before = stays
-    stays.push(verdict == :buildable)
-    prove stays[..at] == before
-    prove every each in 0..at { stays[..each] == before[..each] }
+    was_dead_end = verdict == :impossible
   }
 
-  // With nothing kept, it still has to be known that the picture can be built.
-  if kept.is_empty() and outcome.verdict() == :undecided { return :dead_end(none) }
-  :dead_end(stays)
+  from_empty = search.first(puzzle, placed[..0], max_steps).1
+  match from_empty.verdict() {
+    :impossible => :picture(from_empty)
+    :buildable if was_dead_end => :move(0)
+    :undecided if was_dead_end => :first_move_or_picture
+    :buildable | :undecided => :unknown
+  }
+}
+
+// Says of each piece whether it stays, given the first that can't. Returns none if a search was
+// stopped.
+fn which_stay(puzzle: Puzzle, placed: [Placement], wrong: Size, max_steps: Int?) -> List<Bool>? {
+  proved require wrong < placed.size
+  proved require verdict_from(puzzle, placed[..wrong + 1], max_steps) == :impossible
+  claim if result is some(stays)
+      and (search.first(puzzle, placed[..wrong], max_steps).0 is not none
+        or stays[wrong..].has(true)) {
+    is_way_back(puzzle, placed, stays, max_steps)
+  }
+
+  var on_board = copy placed[..wrong], stays = List.filled(wrong, true)
+  proof starts_right(puzzle, placed, stays, max_steps)
+  stays.push(false)
+  for at in wrong + 1..placed.size {
+    invariant stays.size == at and not stays[wrong] and on_board == staying(placed, stays)
+    invariant all_must_go(puzzle, placed, stays, max_steps)
+    invariant (on_board == placed[..wrong] and not stays[wrong..].has(true))
+      or search.first(puzzle, on_board, max_steps).0 is not none
+
+    verdict = verdict_from(puzzle, copy on_board + [placed[at]], max_steps)
+    if verdict == :undecided { return none }
+    proof judges_next(puzzle, placed, stays, verdict == :buildable, max_steps)
+    stays.push(verdict == :buildable)
+    if verdict == :buildable { on_board.push(placed[at]) }
+  }
+
+  stays
+}
+
+// Says whether the picture can be finished with these pieces down.
+fn verdict_from(puzzle: Puzzle, placed: [Placement], max_steps: Int?) -> Verdict {
+  search.first(puzzle, placed, max_steps).1.verdict()
 }
 
 // The search puts each piece into a corner, and starts with the corners that leave least choice.

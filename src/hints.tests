@@ -190,7 +190,7 @@ test "a dead end names just the pieces that can't stay with the earlier ones tha
     }
   }
 
-  expect wording.way_back(puzzle, placed, way)
+  expect wording.what_to_take_back(puzzle, placed, way)
     == "Take back {names.join(", ")}, and it can be finished."
 }
 

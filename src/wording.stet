@@ -60,7 +60,7 @@ pub fn dead_end(puzzle: Puzzle) -> Text {
 }
 
 // Says how to get out of a dead end, if it's known which placements can stay.
-pub fn way_back(puzzle: Puzzle, placed: [Placement], stays: List<Bool>?) -> Text {
+pub fn what_to_take_back(puzzle: Puzzle, placed: [Placement], stays: List<Bool>?) -> Text {
   known = stays else return "The search for how many to take back was stopped."
   var names = List<Text>()
   for at, each in placed {
