@@ -18,8 +18,6 @@ proof fn starts_right(puzzle: Puzzle, placed: [Placement], stays: [Bool], max_st
   claim all_must_go(puzzle, placed, stays + [false], max_steps)
 
   all_stay(placed, stays)
-  prove staying(placed, stays) + [placed[stays.size]] == placed[..stays.size + 1]
-  judges_next(puzzle, placed, stays, false, max_steps)
 }
 
 // Judging one more piece changes nothing about the earlier ones.
@@ -40,7 +38,4 @@ proof fn judges_next(
     } else {
       staying(placed, stays)
     }
-
-  prove (stays + [does_stay])[..stays.size] == stays
-  prove every at in 0..stays.size { (stays + [does_stay])[..at] == stays[..at] }
 }
