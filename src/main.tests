@@ -1,32 +1,7 @@
 // These tests run the real main on a simulated machine.
-import server/scenarios { CommandResult, read_file, run_command, start_command, write_file }
-import ./grid { Point }
-import ./model { Small }
+import server/scenarios { read_file, run_command, start_command, write_file }
 import ./samples { bent_fours, copies, pentominoes, rectangle, tangram }
-
-const shapes = """
-  piece half1 half2 0,0 1,0 0,1
-  piece slant 0,0 1,0 2,1 1,1
-  picture bar 0,0 2,0 2,1 0,1
-  picture ramp 0,0 2,0 3,1 1,1
-  picture mirrored 1,0 3,0 2,1 0,1
-  picture big 0,0 2,0 2,2 0,2
-  """
-
-const one = "piece half1 half2 0,0 1,0 0,1\npicture square 0,0 1,0 1,1 0,1"
-
-fn with_tool(scene: fn()) {
-  files = [("shapes", shapes), ("one", one), ("broken", "\npiece a 0,0 2,0 0,1")]
-  scenarios.run(main, autostart: false, files: files.map(x => (x.0, x.1.bytes)), scene)
-}
-
-fn prints(exit_code: u8, lines: Str) -> CommandResult {
-  CommandResult { exit_code, stdout: "{lines}\n" }
-}
-
-fn refuses(message: Str) -> CommandResult {
-  CommandResult { exit_code: 2, stderr: "silhouettes: {message}\n" }
-}
+import ./end_to_end/harness { one, prints, refuses, survey, with_tool }
 
 test "verify answers for each picture" with scenarios {
   with_tool(() => {
@@ -496,143 +471,6 @@ test "a hint explains a broken rule, and not what's only unfinished" with scenar
   })
 }
 
-fn svg_from(arguments: Str, input: Str = "") -> Text {
-  expect run_command("{arguments} --svg out.svg", input) == run_command(arguments, input)
-  read_file("out.svg") else panic("there's no drawing")
-}
-
-test "every command can draw its answer as an SVG" with scenarios {
-  with_tool(() => {
-    expect svg_from("show one").contains(">half2</text>")
-    expect svg_from("verify shapes").contains(">mirrored: impossible</text>")
-    expect svg_from("count one square").contains(">square: buildable</text>")
-    expect svg_from("solve one square --all").contains(">square, solution 2</text>")
-    expect svg_from("solve one square --max-steps 0").contains(">square: undecided</text>")
-    expect svg_from("hint shapes big").contains(">big: impossible</text>")
-    expect svg_from("hint shapes bar --from -", "half1 at 0,0").contains(">A</text>")
-    expect svg_from("hint one square --from -", "half1 at 0,0\nhalf2 turn 180 at 0,0")
-      .contains(">B</text>")
-
-    // A hint's drawing gives away no more than its words.
-    early = svg_from("hint one square --level 2")
-    expect early.contains("<circle") and not early.contains(">A</text>")
-
-    expect svg_from("check one square -", "half1 at 0,0\nhalf2 turn 90 at 0,0")
-      .contains(`d="M20.00 44.00L300.00 44.00L160.00 184.00Z" fill="#e02424"`)
-  })
-}
-
-test "an SVG has each hole, fault and corner in its place" with scenarios {
-  with_tool(() => {
-    ring = "{rectangle(4, 3)}\nhole 1,1 2,1 2,2 1,2"
-    write_file("book", "piece dot {rectangle(1, 1)}\npicture ring {ring}")
-    checked = svg_from("check book ring -", "dot at 1,1")
-
-    // A square is 70 pixels wide, and 0,0 is at 20,44.
-    outline = "M20.00 44.00L300.00 44.00L300.00 254.00L20.00 254.00Z"
-    hole = "M90.00 114.00L90.00 184.00L160.00 184.00L160.00 114.00Z"
-    dot = "M90.00 114.00L160.00 114.00L160.00 184.00L90.00 184.00Z"
-    expect checked.contains("d=\"{outline}{hole}\" fill=\"#2b2d33\"")
-    expect checked.contains("d=\"{dot}\" fill=\"#b05fd6\"")
-
-    // The hint is about 2,0, and a square is 140 pixels wide.
-    expect svg_from("hint shapes bar").contains(`<circle cx="300.00" cy="44.00"`)
-  })
-}
-
-test "the answer sheet has every piece of each picture that can be built" with scenarios {
-  with_tool(() => {
-    expect svg_from("verify shapes").count(">{each("A", "B", "C")}</text>") == 2
-  })
-}
-
-test "an answer sheet says under which rules a picture is impossible" with scenarios {
-  with_tool(() => {
-    write_file("book", "piece a 0,0 1,0 2,1 1,1\npicture west 1,0 2,0 1,1 0,1")
-    sheet = svg_from("verify book")
-    expect sheet.contains(">west: impossible</text>")
-    expect sheet.contains(">on the grid with quarter turns and no flips</text>")
-    expect not svg_from("verify book {each("--flips yes", "--flips yes --max-steps 0")}")
-      .contains("on the grid")
-  })
-}
-
-// Each has its width in a broad sans-serif font, as a share of the font's size.
-table Letter | text: Str | width: F64 {
-  narrow     | "i"       | 0.28
-  small      | "d"       | 0.64
-  broad      | "m"       | 0.98
-  capital    | "W"       | 0.99
-  chinese    | "板"      | 1.0
-  cyrillic   | "Щ"       | 1.1
-}
-
-fn width_of(words: Str) -> F64 {
-  var total = 0.0
-  for char in words.chars {
-    total += Letter.all.first_where(letter => letter.text == "{char}")?.width else 0.6
-  }
-
-  total
-}
-
-fn attribute(element: Str, name: Str) -> F64 {
-  rest = element.cut_text(" {name}=\"").1 else panic("there's no {name}")
-  rest.cut('"').0.to_float() else panic("{name} isn't a number")
-}
-
-// Returns the words that are below all of the drawings, and expects them to fit there.
-fn words_at_foot(sheet: Str) -> Text {
-  elements = sheet.lines()
-  var lowest = 0.0, found = List<Text>()
-  for path in elements.filter_map(element => element.strip_prefix("<path d=\"")) {
-    for corner in path.cut('"').0.split_in(ascii_set("MLZ")) {
-      if corner.cut(' ').1?.to_float() is some(y) { lowest = max(lowest, y) }
-    }
-  }
-
-  for text in elements.filter(element => element.starts_with("<text")) {
-    (x, y, size) = (attribute(text, "x"), attribute(text, "y"), attribute(text, "font-size"))
-    if found.is_empty() and y <= lowest { continue }
-    words = (text.cut('>').1 else "").cut('<').0
-    expect x >= 0.0 and x + size * width_of(words) <= attribute(elements[0], "width")
-    expect y - size >= lowest and y + size / 4.0 <= attribute(elements[0], "height")
-    lowest = y + size / 4.0
-    found.push(words)
-  }
-
-  found.join(" ")
-}
-
-type Names = List<(Letter, u8)> where it.size <= 6
-
-test "a drawing that says impossible has the printed answer's rules, with room for them" (
-  face_up: Names,
-  allows_flips: Bool,
-  others: Small,
-) with scenarios {
-  with_tool(() => {
-    var book = "flips {if allows_flips { "yes" } else { "no" }}\npiece a {rectangle(1, 1)}\n"
-    for at, (letter, length) in face_up {
-      name = "{letter.text.repeat(length)}{at}"
-      book.add("piece {name} {rectangle(1, 1)}\nfaceup {name}\n")
-    }
-
-    book.add("picture p {rectangle(3, 4)}\n")
-    for at in 0..others {
-      book.add("picture p{at} {rectangle(1, face_up.size + at % 2 + 1)}\n")
-    }
-
-    write_file("book", book)
-    for command in ["verify book", "survey book", "solve book p", "count book p", "hint book p"] {
-      printed = run_command("{command} --svg sheet").stdout.lines()[0]
-      rules = printed.strip_prefix("p: impossible ") else panic("the areas differ")
-      sheet = read_file("sheet") else panic("there's no drawing")
-      expect words_at_foot(sheet).ends_with(rules.cut('.').0) and sheet.count("on the grid") == 1
-    }
-  })
-}
-
 test "the letters repeat after 62 pieces" with scenarios {
   with_tool(() => {
     write_file("book", "{copies(63, "p", rectangle(1, 1))}picture bar {rectangle(63, 1)}")
@@ -640,107 +478,6 @@ test "the letters repeat after 62 pieces" with scenarios {
     expect lines[1..64].map(line => line.last_bytes(1)).join("")
       == "ABCDEFGHIJKLMNOPQRSTUVWXYZabcdefghijklmnopqrstuvwxyz0123456789A"
   })
-}
-
-test "a drawing never replaces an input" with scenarios {
-  with_tool(() => {
-    write_file("mine", "half1 at 0,0")
-    for command in [
-      "show one",
-      "verify one",
-      "survey one",
-      "solve one square",
-      "count one square",
-      "hint one square",
-      "check one square mine",
-    ] {
-      expect run_command("{command} --svg ./one") == refuses("--svg would overwrite one")
-    }
-
-    expect run_command("{each("check one square", "hint one square --from")} mine --svg mine")
-      == refuses("--svg would overwrite mine")
-    expect read_file("one") == one and read_file("mine") == "half1 at 0,0"
-    expect run_command("verify one --svg missing/out.svg").exit_code == 2
-  })
-}
-
-test "a drawing doesn't replace the arrangement that's on standard input" with scenarios {
-  with_tool(() => {
-    write_file("mine", "half1 at 0,0")
-    expect run_command("check one square - --svg mine", input: "half1 at 0,0")
-      == refuses("--svg would overwrite mine")
-    expect read_file("mine") == "half1 at 0,0"
-  })
-}
-
-test "a drawing doesn't replace another booklet" with scenarios {
-  with_tool(() => {
-    expect run_command("verify one --svg shapes") == refuses("--svg would overwrite shapes")
-    expect read_file("shapes") == shapes
-  })
-}
-
-test "no command changes an arrangement, however it gets it" (at: Point, has_comment: Bool)
-    with scenarios {
-  with_tool(() => {
-    comment = if has_comment { "# Mine\r\n" } else { "" }
-    mine = "{comment}half1 at {at.x % 1000},{at.y % 1000}\n"
-    write_file("mine", mine)
-    write_file("drawing", "<svg".pad_end(mine.size))
-    for command in ["check one square", "hint one square --from"] {
-      for source in ["mine", "./mine", "-"] {
-        expect run_command("{command} {source} --svg ./mine", input: mine).exit_code == 2
-        expect read_file("mine") == mine
-      }
-    }
-
-    // A drawing is still replaced, even one of the same size.
-    expect run_command("check one square - --svg drawing", input: mine).exit_code == 1
-    expect read_file("drawing")?.starts_with("<svg") == true
-  })
-}
-
-type Start = nothing | part_of_tag | tag | late_tag | booklet | arrangement
-
-test "a drawing replaces a file just if it's empty or a drawing" (start: Start, rest: List<u8>)
-    with scenarios {
-  with_tool(() => {
-    before = concat([
-      match start {
-        :nothing => ""
-        :part_of_tag => "<sv"
-        :tag => "<svg"
-        :late_tag => "# <svg"
-        :booklet => one
-        :arrangement => "half1 at 0,0\n"
-      },
-      rest,
-    ])
-
-    for command in [
-      "show one",
-      "verify one",
-      "survey one",
-      "solve one square",
-      "count one square",
-      "hint one square",
-      "check one square -",
-    ] {
-      write_file("old", before)
-      answered = run_command("{command} --svg old", input: "")
-      if before.is_empty() or before.starts_with("<svg") {
-        expect answered.exit_code < 2 and read_file("old")?.ends_with("</svg>\n") == true
-      } else {
-        expect answered == refuses("--svg would overwrite old")
-        expect scenarios.read_file_bytes("old") == before
-      }
-    }
-  })
-}
-
-fn survey(book: Str, options: Str = "") -> CommandResult {
-  write_file("book", book)
-  run_command("survey book {options}".trim())
 }
 
 test "a survey counts each picture's distinct solutions" with scenarios {
@@ -822,13 +559,6 @@ test "in a survey, an impossible picture outweighs a stopped search" with scenar
     expect surveyed.exit_code == 1
     expect surveyed.stdout.lines()
       .has("speck: impossible on the grid with quarter turns and no flips")
-  })
-}
-
-test "a survey draws the same answer sheet as verify" with scenarios {
-  with_tool(() => {
-    options = "--flips {each("yes", "no")} --max-steps {each(1, 3, 100)}"
-    expect svg_from("survey shapes {options}") == svg_from("verify shapes {options}")
   })
 }
 
