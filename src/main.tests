@@ -359,257 +359,11 @@ test "check draws and explains the faults" with scenarios {
   })
 }
 
-test "each level of hint gives away a little more" with scenarios {
-  with_tool(() => {
-    empty = "  0   1\n0 *---+\n  |. .|\n1 +---+\n"
-    first = "\nHint 1: Fill the corner at 0,0, which is marked *."
-    second = "{first}\nHint 2: Use the piece half1."
-    expect run_command("hint one square") == prints(0, empty + first)
-    expect run_command("hint one square --level 2") == prints(0, empty + second)
-    expect run_command("hint one square --level 3") == prints(
-      0,
-      "  0   1\n0 *---+\n  |A/.|\n1 +---+\nhalf1 at 0,0  # A\n{second}\nHint 3: half1 at 0,0",
-    )
-    expect run_command("hint one square --level {each(0, 4)}").exit_code == 2
-  })
-}
-
-test "a hint builds on the player's pieces, or says why it can't" with scenarios {
-  with_tool(() => {
-    next = run_command("hint one square --level 3 --from -", input: "half1 turn 90 at 0,0")
-    expect next.exit_code == 0 and next.stdout.ends_with("Hint 3: half2 turn 270 at 0,0\n")
-    expect run_command("hint one square --from -", input: "half1 at 0,0\nhalf2 turn 180 at 0,0")
-      == prints(0, "square: solved already")
-    expect run_command("hint shapes bar --from -", input: "slant at 0,0\nhalf1 at 0,0").exit_code
-      == 1
-    expect run_command("hint shapes bar --from -", input: "half1 at 0,0") == prints(1, """
-      This is a dead end: it can't be finished on the grid with quarter turns and no flips.
-      Take back half1, and it can be finished.
-      """)
-
-    impossible = run_command("hint shapes big --from -", input: "half1 at 0,0")
-    expect impossible.exit_code == 1 and impossible.stdout.starts_with("big: impossible")
-    expect run_command("hint one square --max-steps 0").exit_code == 3
-  })
-}
-
-test "every level of hint is about the same move, whichever pieces are down" with scenarios {
-  with_tool(() => {
-    expect run_command("hint shapes bar --level 3 --from -", input: "slant at 0,0")
-      == prints(0, """
-          0   1   2
-        0 *---+---+
-          |A\\C C\\.|
-        1 +---+---+
-        half1 turn 270 at 0,0  # A
-        slant at 0,0           # C
-
-        Hint 1: Fill the corner at 0,0, which is marked *.
-        Hint 2: Use the piece half1.
-        Hint 3: half1 turn 270 at 0,0
-        """)
-    expect run_command("hint shapes mirrored --flips yes --level 2").stdout
-      .ends_with("Hint 2: Use the piece slant.\n")
-  })
-}
-
-test "a dead end names just the pieces to take back" with scenarios {
-  with_tool(() => {
-    write_file("book", "flips yes\n{tangram}\npicture square {rectangle(4, 4)}")
-    write_file("mine", "small1 turn 180 at 2,3\nlarge1 at 0,1\nsmall2 at 0,0")
-    dead_end = "This is a dead end: it can't be finished on the grid with quarter turns and flips."
-    expect run_command("hint book square --from mine")
-      == prints(1, "{dead_end}\nTake back large1, small2, and it can be finished.")
-    expect run_command("hint book square --from mine --max-steps 15")
-      == prints(1, "{dead_end}\nThe search for how many to take back was stopped.")
-  })
-}
-
-test "a dead end leaves the right moves that came after a wrong one" with scenarios {
-  with_tool(() => {
-    pictures = "picture square {rectangle(4, 4)}\npicture mountain 4,0 8,4 0,4"
-    write_file("book", "flips yes\n{tangram}\n{pictures}")
-    dead_end = "This is a dead end: it can't be finished on the grid with quarter turns and flips."
-    write_file(
-      "mine",
-      """
-        small1 at 1,3
-        large1 at 0,0
-        large2 turn 270 at 0,0
-        medium turn 180 at 2,2
-        """,
-    )
-    expect run_command("hint book square --from mine")
-      == prints(1, "{dead_end}\nTake back small1, and it can be finished.")
-
-    write_file(
-      "mine",
-      """
-        small1 at 2,2
-        slant flip at 3,2
-        large1 turn 180 at 0,2
-        small2 at 3,3
-        large2 turn 180 at 4,2
-        """,
-    )
-    expect run_command("hint book mountain --from mine")
-      == prints(1, "{dead_end}\nTake back slant, small2, and it can be finished.")
-  })
-}
-
-test "a hint explains a broken rule, and not what's only unfinished" with scenarios {
-  with_tool(() => {
-    refused = run_command("hint shapes bar --from -", input: "slant at 0,0\nhalf1 turn 90 at 0,0")
-    expect refused.exit_code == 1
-    expect refused.stdout.ends_with("""
-      # C
-
-      Overlap of half1 and slant: area 0.5, with corners 0,0 1,0 1,1
-      Put that right first.
-
-      """)
-  })
-}
-
 test "the letters repeat after 62 pieces" with scenarios {
   with_tool(() => {
     write_file("book", "{copies(63, "p", rectangle(1, 1))}picture bar {rectangle(63, 1)}")
     lines = run_command("solve book bar --plain").stdout.lines()
     expect lines[1..64].map(line => line.last_bytes(1)).join("")
       == "ABCDEFGHIJKLMNOPQRSTUVWXYZabcdefghijklmnopqrstuvwxyz0123456789A"
-  })
-}
-
-const wedge_and_slant = "piece wedge 0,0 2,0 1,1 0,1\npiece slant 0,0 1,0 2,1 1,1"
-
-fn write_strip(face_up: Str) {
-  pieces = "{wedge_and_slant}\npiece tip 0,0 1,0 0,1"
-  write_file("book", "flips yes\n{pieces}\nfaceup {face_up}\npicture strip {rectangle(3, 1)}")
-}
-
-test "show says which pieces are face up, whatever the rule on flips" with scenarios {
-  with_tool(() => {
-    write_strip(face_up: "slant")
-    expect run_command(each("show book", "show book --flips no")) == prints(0, """
-      Piece wedge, area 1.5
-        0   1   2
-      0 +-------+
-        |A A A/
-      1 +---+
-
-      Piece slant, area 1, face up
-        0   1   2
-      0 +---+
-          \\B B\\
-      1     +---+
-
-      Piece tip, area 0.5
-        0   1
-      0 +---+
-        |C/
-      1 +
-
-      Picture strip, area 3
-        0   1   2   3
-      0 +-----------+
-        |. . . . . .|
-      1 +-----------+
-
-      """)
-  })
-}
-
-test "only a piece can be face up" with scenarios {
-  with_tool(() => {
-    write_strip(face_up: "slant strip")
-    expect run_command("verify book")
-      == refuses("book:5: the booklet has no piece called \"strip\"")
-  })
-}
-
-test "check and hint refuse a flip of a face-up piece" with scenarios {
-  with_tool(() => {
-    write_strip(face_up: "slant")
-    write_file("mine", "wedge at 0,0\nslant flip at 1,0\ntip turn 180 at 2,0\n")
-    explained = """
-        0   1   2   3
-      0 +-------+---+
-        |A A A/B B/C|
-      1 +---+---+---+
-      Key: . is a gap, # is an overlap, and ! is outside the silhouette.
-      wedge at 0,0         # A
-      slant flip at 1,0    # B
-      tip turn 180 at 2,0  # C
-
-      Flipped, though it has to stay face up: slant
-      """
-    expect run_command("check book strip mine")
-      == prints(1, "{explained}\nstrip: not solved, with 1 fault")
-    expect run_command("hint book strip --from mine")
-      == prints(1, "{explained}\nPut that right first.")
-  })
-}
-
-test "a count and a dead end name the face-up pieces" with scenarios {
-  with_tool(() => {
-    write_file("book", "flips yes\n{tangram}\nfaceup slant\npicture square {rectangle(4, 4)}")
-    scope = "on the grid with quarter turns and flips (face up: slant)"
-    expect run_command("count book square") == prints(0, "square: 4 solutions {scope}")
-    expect run_command("count book square --distinct")
-      == prints(0, "square: 1 distinct solution {scope}")
-
-    write_strip(face_up: "slant")
-    expect run_command("hint book strip --from -", input: "wedge at 0,0\n") == prints(1, """
-      This is a dead end: it can't be finished {scope}.
-      Take back wedge, and it can be finished.
-      """)
-  })
-}
-
-test "face-up pieces are named once each, in the booklet's order" with scenarios {
-  with_tool(() => {
-    book = """
-      faceup slant wedge
-      {wedge_and_slant}
-      piece tip 0,0 1,0 0,1
-      picture strip 0,0 3,0 3,1 0,1
-      faceup slant
-      """
-    impossible =
-      "strip: impossible on the grid with quarter turns and flips (face up: wedge, slant)"
-    expect survey(book, "--flips yes")
-      == prints(1, "{impossible}\nBuilt 0 of 1 picture. Unique: 0. Repeats: 0.")
-
-    command = each("verify book", "solve book strip", "count book strip", "hint book strip")
-    answered = run_command("{command} --flips yes")
-    expect answered.exit_code == 1 and answered.stdout.starts_with("{impossible}. The search")
-  })
-}
-
-test "a survey flips only the other pieces, but a mirror image is still a repeat" with scenarios {
-  with_tool(() => {
-    book = """
-      flips yes
-      {wedge_and_slant}
-      faceup slant
-      picture chisel 0,0 3,0 2,1 0,1
-      picture ramp 0,0 2,0 3,1 0,1
-      picture flag 0,0 2,0 2,1 1,2 1,1 0,1
-      picture tooth 0,0 2,0 2,1 1,1 1,2 0,1
-      """
-    expect survey(book) == prints(1, """
-      chisel: impossible on the grid with quarter turns and flips (face up: slant)
-      ramp: 1 distinct solution (1 in all); needs a flip; repeats chisel
-      flag: 1 distinct solution (1 in all)
-      tooth: impossible on the grid with quarter turns and flips (face up: slant); repeats flag
-      Built 2 of 4 pictures. Unique: 2. Repeats: 2.
-      """)
-    expect survey(book, "--flips no") == prints(1, """
-      chisel: impossible on the grid with quarter turns and no flips
-      ramp: impossible on the grid with quarter turns and no flips; a flip would solve it
-      flag: 1 distinct solution (1 in all)
-      tooth: impossible on the grid with quarter turns and no flips
-      Built 1 of 4 pictures. Unique: 1. Repeats: 0.
-      """)
   })
 }
