@@ -1,5 +1,5 @@
 // How booklets and arrangements are read, and which input is refused.
-import server/scenarios { read_file, run_command, write_file }
+import server/scenarios { run_command, write_file }
 import /src/samples { tangram }
 import ./harness { prints, refuses, survey, with_tool }
 
@@ -46,9 +46,8 @@ test "a picture that's commented out doesn't hand its hole and part to the one a
   })
 }
 
-test "other comments end no shape, and an old drawing is replaced" with scenarios {
+test "a comment that isn't a piece or a picture ends no shape" with scenarios {
   with_tool(() => {
-    write_file("old.svg", `<svg xmlns="http://www.w3.org/2000/svg" width="1" height="1"></svg>`)
     book = """
       flips yes
       {tangram}
@@ -64,11 +63,10 @@ test "other comments end no shape, and an old drawing is replaced" with scenario
       # part 0,0 1,0 0,1
         part 6,2 8,0 8,4
       """
-    expect survey(book, "--svg old.svg") == prints(0, """
+    expect survey(book) == prints(0, """
       hourglass: 6 distinct solutions (24 in all)
       fish: 3 distinct solutions (6 in all)
       Built 2 of 2 pictures. Unique: 0. Repeats: 0.
       """)
-    expect read_file("old.svg")?.contains(">fish</text>") == true
   })
 }

@@ -57,6 +57,7 @@ test "every command can draw its answer as an SVG" with scenarios {
   with_tool(() => {
     expect svg_from("show one").contains(">half2</text>")
     expect svg_from("verify shapes").contains(">mirrored: impossible</text>")
+    expect svg_from("survey one").contains(">square</text>")
     expect svg_from("count one square").contains(">square: buildable</text>")
     expect svg_from("solve one square --all").contains(">square, solution 2</text>")
     expect svg_from("solve one square --max-steps 0").contains(">square: undecided</text>")
