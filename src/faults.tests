@@ -1,7 +1,7 @@
 import ./arrangement
-import ./brute_force
 import ./grid { Point, Pose }
 import ./model
+import ./random_puzzles
 import ./region { Spot }
 import ./samples { puzzle_of, rectangle }
 import ./search
@@ -122,7 +122,7 @@ test "faults of the same kind and pieces never share an edge" (throws: Throws) {
 }
 
 test "each triangle has just the faults that the model finds there" (seed: u32, slips: Slips) {
-  sample = brute_force.sample(seed)
+  sample = random_puzzles.sample(seed)
   puzzle = puzzle_of(sample.booklet)
   solution = search.first(puzzle, [], none).0 else return
   var placements = copy solution.placements

@@ -1,5 +1,7 @@
 // These try the groups through the search, which is what fills them.
 import ./brute_force { Partition, Sample }
+import ./cell_shapes
+import ./random_puzzles
 import ./samples { copies, puzzle_of, rectangle, tangram }
 import ./search { Limits, Outcome }
 
@@ -42,7 +44,7 @@ test "it doesn't matter how identical pieces are typed" {
 fn solutions(sample: Sample, limits: Limits) -> (List<Partition>, Outcome) {
   var found = List<Partition>()
   outcome = search.run(puzzle_of(sample.booklet), [], limits, solution => {
-    found.push(solution.edges.map(edges => brute_force.cells_of(edges)).sorted())
+    found.push(solution.edges.map(edges => cell_shapes.cells_of(edges)).sorted())
   })
 
   (found, outcome)
@@ -60,7 +62,7 @@ fn firsts_of(sample: Sample, all: [Partition]) -> List<Partition> {
 }
 
 fn either_sample(seed: Int) -> Sample {
-  if seed % 4 == 0 { brute_force.sample(seed) } else { brute_force.symmetrical_sample(seed) }
+  if seed % 4 == 0 { random_puzzles.sample(seed) } else { random_puzzles.symmetrical_sample(seed) }
 }
 
 // Returns the number of distinct solutions, and the number in all.
@@ -82,7 +84,7 @@ test "every solution is alike to just one that's distinct, the first of its grou
 }
 
 test "that's so too if a face-up piece rules out some of a group" (seed: u32) {
-  _ = compare_with_brute_force(brute_force.symmetrical_sample(seed).marked(seed))
+  _ = compare_with_brute_force(random_puzzles.marked(random_puzzles.symmetrical_sample(seed), seed))
 }
 
 test "the random puzzles include some whose count can't be found by dividing" {

@@ -1,8 +1,10 @@
 import random
 import ./arrangement
 import ./brute_force { Sample }
+import ./cell_shapes
 import ./grid { Point, Pose }
 import ./model { Small }
+import ./random_puzzles
 import ./samples { copies, puzzle_of, rectangle, tangram }
 import ./wording
 
@@ -74,7 +76,7 @@ test "a stopped search for a later piece names none" {
 }
 
 test "following the hints solves any puzzle that can be solved" (seed: u32) {
-  sample = brute_force.sample(seed)
+  sample = random_puzzles.sample(seed)
   puzzle = puzzle_of(sample.booklet)
   if sample.partitions(sample.allows_flips).is_empty() {
     expect advise(puzzle, [], none) is :no_solution(outcome) and outcome.verdict() == :impossible
@@ -154,17 +156,17 @@ fn compare_with_brute_force(sample: Sample, seed: Int, right: Size, guesses: Int
 
 test "advice on a player's own moves agrees with brute force" (seed: u32) {
   set_time_limit(120s)
-  _ = compare_with_brute_force(brute_force.sample(seed), seed, right: 0, guesses: 2)
+  _ = compare_with_brute_force(random_puzzles.sample(seed), seed, right: 0, guesses: 2)
 }
 
 test "so does advice after some right moves" (seed: u32, right: Small, guesses: Small) {
   set_time_limit(120s)
-  _ = compare_with_brute_force(brute_force.sample(seed), seed, right, guesses)
+  _ = compare_with_brute_force(random_puzzles.sample(seed), seed, right, guesses)
 }
 
 test "so does advice with face-up pieces" (seed: u32, right: Small, guesses: Small) {
   set_time_limit(120s)
-  _ = compare_with_brute_force(brute_force.marked_sample(seed), seed, right, guesses)
+  _ = compare_with_brute_force(random_puzzles.marked_sample(seed), seed, right, guesses)
 }
 
 // The player's moves are right and wrong ones, in any order.
@@ -173,7 +175,7 @@ test "a dead end names just the pieces that can't stay with the earlier ones tha
   right: Small,
 ) {
   set_time_limit(120s)
-  sample = brute_force.marked_sample(seed)
+  sample = random_puzzles.marked_sample(seed)
   puzzle = puzzle_of(sample.booklet)
   whole = search.first(puzzle, [], none).0 else return
   var placed = copy whole.placements.last_items(right), rng = random.new(seed)
@@ -202,8 +204,8 @@ fn fills_corner(
   next: Placement,
   corner: Spot,
 ) -> Bool {
-  taken = placed.flat_map(each => brute_force.cells_of(puzzle.edges_of(each)))
-  own = brute_force.cells_of(puzzle.edges_of(next))
+  taken = placed.flat_map(each => cell_shapes.cells_of(puzzle.edges_of(each)))
+  own = cell_shapes.cells_of(puzzle.edges_of(next))
 
   // These are the eight triangles that meet there, in order.
   around = [(2, 1), (1, 2), (-1, 2), (-2, 1), (-2, -1), (-1, -2), (1, -2), (2, -1)].map(

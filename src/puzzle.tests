@@ -1,5 +1,6 @@
-import ./brute_force
+import ./cell_shapes
 import ./model { Small }
+import ./random_puzzles
 import ./samples { puzzle_of }
 
 test "a placement puts a piece just where README.md says" (
@@ -8,10 +9,10 @@ test "a placement puts a piece just where README.md says" (
   x: Small,
   y: Small,
 ) {
-  sample = brute_force.sample(seed)
+  sample = random_puzzles.sample(seed)
   puzzle = puzzle_of(sample.booklet)
   for piece, cells in sample.pieces {
     placement = Placement { piece, pose, at: Point { x: x - 2, y: y - 2 } }
-    expect brute_force.cells_of(puzzle.edges_of(placement)) == brute_force.placed(cells, placement)
+    expect cell_shapes.cells_of(puzzle.edges_of(placement)) == cell_shapes.placed(cells, placement)
   }
 }

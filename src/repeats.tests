@@ -1,7 +1,8 @@
 import ./booklet
-import ./brute_force { Cells }
+import ./cell_shapes { Cells }
 import ./model { Small }
 import ./puzzle { Placement }
+import ./random_puzzles
 
 // Returns what each picture repeats. They're called p0, p1 and so on.
 fn repeats(pictures: [Text], allows_flips: Bool = false) -> List<Text?> {
@@ -42,7 +43,7 @@ data Drawn { is_second: Bool, pose: Pose, x: Small, y: Small }
 type Drawings = List<Drawn> where 1 <= it.size <= 6
 
 fn at_origin(cells: Cells, pose: Pose) -> Cells {
-  brute_force.placed(cells, Placement { piece: 0, pose, at: Point { x: 0, y: 0 } })
+  cell_shapes.placed(cells, Placement { piece: 0, pose, at: Point { x: 0, y: 0 } })
 }
 
 test "the repeats are just those that brute force finds" (
@@ -50,13 +51,16 @@ test "the repeats are just those that brute force finds" (
   drawings: Drawings,
   allows_flips: Bool,
 ) {
-  shapes = [brute_force.sample(seed).silhouette, brute_force.symmetrical_sample(seed).silhouette]
+  shapes = [
+    random_puzzles.sample(seed).silhouette,
+    random_puzzles.symmetrical_sample(seed).silhouette,
+  ]
   pictures = drawings.map(drawn => {
-    posed = brute_force.posed(shapes[Int(drawn.is_second)], drawn.pose)
-    brute_force.shifted(posed, 4 * drawn.x, 4 * drawn.y)
+    posed = cell_shapes.posed(shapes[Int(drawn.is_second)], drawn.pose)
+    cell_shapes.shifted(posed, 4 * drawn.x, 4 * drawn.y)
   })
 
-  for at, repeated in repeats(pictures.map(cells => brute_force.typed(cells)), allows_flips) {
+  for at, repeated in repeats(pictures.map(cells => cell_shapes.typed(cells)), allows_flips) {
     earliest = pictures[..at].find_where(earlier => {
       grid.poses(allows_flips)
         .any(pose => at_origin(earlier, pose) == at_origin(pictures[at], Pose {}))

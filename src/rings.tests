@@ -1,6 +1,6 @@
 import ./arrangement
-import ./brute_force
 import ./puzzle { Placement }
+import ./random_puzzles
 import ./samples { copies, hole, puzzle_of, rectangle }
 import ./search
 
@@ -25,7 +25,7 @@ fn expect_no_part_ruled_out(puzzle: Puzzle, down: Int) -> Int {
 }
 
 test "no part of a solution has an unfillable hole" (seed: u32, down: u8) {
-  _ = expect_no_part_ruled_out(puzzle_of(brute_force.ringed_sample(seed).booklet), down)
+  _ = expect_no_part_ruled_out(puzzle_of(random_puzzles.ringed_sample(seed).booklet), down)
 }
 
 const dot = "piece dot {rectangle(1, 1)}"

@@ -1,5 +1,5 @@
 import ./arrangement
-import ./brute_force
+import ./random_puzzles
 import ./samples { copies, puzzle_of, rectangle }
 import ./search
 
@@ -12,7 +12,7 @@ test "a room has to have the area of some of the pieces that are left" {
 }
 
 test "no part of a solution has a misfit" (seed: u32, down: u8) {
-  puzzle = puzzle_of(brute_force.sample(seed).booklet)
+  puzzle = puzzle_of(random_puzzles.sample(seed).booklet)
   _ = search.run(puzzle, [], search.Limits { solutions: 10 }, solution => {
     placed = solution.placements.filter(each => ((down >> each.piece) & 1) == 1)
     expect not has_misfit(Position.new(puzzle, placed))

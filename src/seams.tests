@@ -1,12 +1,12 @@
 import ./boundary
-import ./brute_force
 import ./model
+import ./random_puzzles
 import ./region { Spot }
 import ./samples { puzzle_of }
 import ./search
 
 test "the lengths are those of the triangles' sides that have a cell on just one side" (seed: u32) {
-  sample = brute_force.sample(seed)
+  sample = random_puzzles.sample(seed)
   var across = 0, aslant = 0
   for (x, y) in sample.silhouette {
     for other in model.neighbors(Spot { x, y }) {
@@ -20,7 +20,7 @@ test "the lengths are those of the triangles' sides that have a cell on just one
 }
 
 test "no part of a solution has an unmatched edge" (seed: u32, down: u8) {
-  puzzle = puzzle_of(brute_force.sample(seed).booklet)
+  puzzle = puzzle_of(random_puzzles.sample(seed).booklet)
   _ = search.run(puzzle, [], search.Limits { solutions: 10 }, solution => {
     placed = solution.placements.filter(each => ((down >> each.piece) & 1) == 1)
     expect not has_unmatched_edge(Position.new(puzzle, placed))

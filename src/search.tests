@@ -1,5 +1,7 @@
 import ./brute_force { Partition, Sample }
+import ./cell_shapes
 import ./pruning { steps_per_check }
+import ./random_puzzles
 import ./samples { bent_fours, copies, hole, pentominoes, puzzle_of, rectangle, tangram }
 
 fn search(text: Str, limits: Limits = Limits {}) -> Outcome {
@@ -96,7 +98,7 @@ fn compare_with_brute_force(sample: Sample) -> Int {
     expect not solution.placements.any(
       each => each.pose.is_flipped and sample.face_up.has(each.piece)
     )
-    found.push(solution.edges.map(edges => brute_force.cells_of(edges)).sorted())
+    found.push(solution.edges.map(edges => cell_shapes.cells_of(edges)).sorted())
   })
 
   expected = sample.partitions(sample.allows_flips)
@@ -106,7 +108,7 @@ fn compare_with_brute_force(sample: Sample) -> Int {
 }
 
 test "the search finds just what brute force does, and each solution once" (seed: u32) {
-  _ = compare_with_brute_force(brute_force.sample(seed))
+  _ = compare_with_brute_force(random_puzzles.sample(seed))
 }
 
 // Returns each solution that the search finds, in order.
@@ -117,7 +119,7 @@ fn solutions(puzzle: Puzzle, placed: [Placement], limits: Limits) -> (List<Solut
 }
 
 test "a limit only cuts the solutions short, and the search then says so" (seed: u32, limit: u8) {
-  puzzle = puzzle_of(brute_force.sample(seed).booklet)
+  puzzle = puzzle_of(random_puzzles.sample(seed).booklet)
   (all, whole) = solutions(puzzle, [], Limits {})
 
   steps = Int(limit) % (whole.steps + 1)
@@ -132,14 +134,14 @@ test "a limit only cuts the solutions short, and the search then says so" (seed:
 }
 
 test "a search from pieces that are down finds each solution that has them" (seed: u32, down: u8) {
-  sample = brute_force.sample(seed)
+  sample = random_puzzles.sample(seed)
   puzzle = puzzle_of(sample.booklet)
   whole = first(puzzle, [], none).0 else return
   placed = whole.placements.last_items(Int(down) % puzzle.pieces.size + 1)
-  covered = placed.map(each => brute_force.placed(sample.pieces[each.piece], each))
+  covered = placed.map(each => cell_shapes.placed(sample.pieces[each.piece], each))
 
   found = solutions(puzzle, placed, Limits {}).0.map(solution => {
-    solution.placements.map(each => brute_force.placed(sample.pieces[each.piece], each)).sorted()
+    solution.placements.map(each => cell_shapes.placed(sample.pieces[each.piece], each)).sorted()
   })
 
   all = sample.partitions(sample.allows_flips).keys()
@@ -147,7 +149,7 @@ test "a search from pieces that are down finds each solution that has them" (see
 }
 
 test "the random puzzles include impossible ones, and ones with one solution or many" {
-  counts = List.filled_by(60, seed => compare_with_brute_force(brute_force.sample(seed)))
+  counts = List.filled_by(60, seed => compare_with_brute_force(random_puzzles.sample(seed)))
   expect counts.count(found => found == 0) >= 5
   expect counts.count(found => found == 1) >= 5
   expect counts.count(found => found > 4) >= 5
@@ -169,12 +171,12 @@ test "marking a piece that's its own mirror image changes no solution" {
 }
 
 test "with face-up pieces too, the search finds just what brute force does" (seed: u32) {
-  _ = compare_with_brute_force(brute_force.marked_sample(seed))
+  _ = compare_with_brute_force(random_puzzles.marked_sample(seed))
 }
 
 test "the random marks include some that rule out a few of the solutions, and some all" {
   counts = List.filled_by(100, seed => {
-    marked = brute_force.marked_sample(seed)
+    marked = random_puzzles.marked_sample(seed)
     unmarked = Sample { ..marked, face_up: [] }
     (compare_with_brute_force(marked), unmarked.partitions(marked.allows_flips).size)
   })

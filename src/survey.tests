@@ -1,4 +1,5 @@
 import ./brute_force { Sample }
+import ./random_puzzles
 import ./samples { puzzle_of }
 
 fn remark_by_brute_force(sample: Sample) -> Remark? {
@@ -9,20 +10,20 @@ fn remark_by_brute_force(sample: Sample) -> Remark? {
 }
 
 fn examine_sample(seed: Int, wanted: Int? = none, max_steps: Int? = none) -> Finding {
-  examine(puzzle_of(brute_force.sample(seed).booklet), wanted, max_steps)
+  examine(puzzle_of(random_puzzles.sample(seed).booklet), wanted, max_steps)
 }
 
 test "the remark on flips is what brute force finds" (seed: u32) {
-  expect examine_sample(seed).remark == remark_by_brute_force(brute_force.sample(seed))
+  expect examine_sample(seed).remark == remark_by_brute_force(random_puzzles.sample(seed))
 }
 
 test "with face-up pieces, it's about flipping the others" (seed: u32) {
-  sample = brute_force.marked_sample(seed)
+  sample = random_puzzles.marked_sample(seed)
   expect examine(puzzle_of(sample.booklet), none, none).remark == remark_by_brute_force(sample)
 }
 
 test "the random puzzles include both remarks" {
-  remarks = List.filled_by(60, seed => remark_by_brute_force(brute_force.sample(seed)))
+  remarks = List.filled_by(60, seed => remark_by_brute_force(random_puzzles.sample(seed)))
   expect remarks == List.filled_by(60, seed => examine_sample(seed).remark)
   expect remarks.has(:needs_a_flip) and remarks.has(:flip_would_solve)
 }

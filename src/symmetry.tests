@@ -1,4 +1,5 @@
 import ./brute_force
+import ./random_puzzles
 import ./samples { puzzle_of, rectangle }
 
 // Counts the one that moves nothing too.
@@ -32,7 +33,7 @@ test "it doesn't matter how a shape is typed, or where it is" {
 
 // Returns how many symmetries there are.
 fn compare_with_brute_force(seed: Int) -> Int {
-  sample = brute_force.symmetrical_sample(seed)
+  sample = random_puzzles.symmetrical_sample(seed)
   found = all_of(puzzle_of(sample.booklet).picture.shape)
   expect [Pose {}] + found.map(each => each.pose) == brute_force.symmetries(sample.silhouette)
   found.size + 1

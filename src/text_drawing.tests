@@ -1,6 +1,7 @@
-import ./brute_force
+import ./cell_shapes
 import ./grid { Pose }
 import ./puzzle { Placement }
+import ./random_puzzles
 import ./samples { puzzle_of }
 import ./search
 
@@ -33,7 +34,7 @@ test "each piece has its letter" {
 }
 
 test "a solution's drawing has each piece's letter just where that piece lies" (seed: u32) {
-  sample = brute_force.sample(seed)
+  sample = random_puzzles.sample(seed)
   puzzle = puzzle_of(sample.booklet)
   solution = search.first(puzzle, [], none).0 else return
   lines = draw(scene.of_arrangement(puzzle, solution.placements)).lines()
@@ -54,7 +55,7 @@ test "a solution's drawing has each piece's letter just where that piece lies" (
 
   for each in solution.placements {
     // Only a square's left and right triangles have a letter.
-    for (x, y) in brute_force.placed(sample.pieces[each.piece], each) {
+    for (x, y) in cell_shapes.placed(sample.pieces[each.piece], each) {
       if y.floor_mod(4) == 2 { expected.push((x, y, each.piece)) }
     }
   }
