@@ -6,39 +6,79 @@ import ./grid
 import ./model
 
 // Several have the same area, and some are the same piece, or its mirror image, drawn another way.
-const catalog: List<Text> = [
-  "0,0 1,0 0,1",
-  "3,3 3,2 2,3",
-  "0,0 1,0 1,1 0,1",
-  "0,0 2,0 1,1",
-  "0,0 1,0 2,1 1,1",
-  "1,0 2,0 1,1 0,1",
-  "0,0 2,0 1,1 0,1",
-  "0,0 2,0 2,1 1,1",
-  "0,0 2,0 0,2",
-  "1,0 2,1 1,2 0,1",
-  "0,0 2,0 2,1 0,1",
-  "0,0 2,0 1,1 2,2 0,2",
-  "0,0 2,0 2,1 1,1 1,2 0,2",
-  "0,0 3,0 3,3 0,3\nhole 1,1 2,1 1,2",
-  "0,0 3,0 3,2 0,2\nhole 1,1 2,1 1,2",
+table Kind       | corners: Str {
+  half           | "0,0 1,0 0,1"
+  redrawn_half   | "3,3 3,2 2,3"
+  square         | "0,0 1,0 1,1 0,1"
+  roof           | "0,0 2,0 1,1"
+  slant          | "0,0 1,0 2,1 1,1"
+  mirrored_slant | "1,0 2,0 1,1 0,1"
+  wedge          | "0,0 2,0 1,1 0,1"
+  mirrored_wedge | "0,0 2,0 2,1 1,1"
+  large_half     | "0,0 2,0 0,2"
+  diamond        | "1,0 2,1 1,2 0,1"
+  domino         | "0,0 2,0 2,1 0,1"
+  notched_square | "0,0 2,0 1,1 2,2 0,2"
+  bent_three     | "0,0 2,0 2,1 1,1 1,2 0,2"
+  ring           | "0,0 3,0 3,3 0,3\nhole 1,1 2,1 1,2"
+  pinched_ring   | "0,0 3,0 3,2 0,2\nhole 1,1 2,1 1,2"
+}
+
+// A kind is only drawn if it's in one of these lists. Those that come first are drawn most often.
+const small_kinds: List<Kind> = [
+  :half,
+  :redrawn_half,
+  :square,
+  :roof,
+  :slant,
+  :mirrored_slant,
+  :wedge,
+  :mirrored_wedge,
+  :large_half,
+  :diamond,
+  :domino,
 ]
 
-fn catalog_cells(entry: Str) -> Cells {
-  (outline, hole) = entry.cut_text("\nhole ")
-  cut_out = if hole is some(corners) { cells_of(model.loop_of(corners)) } else { Cells() }
+const large_kinds: List<Kind> = [:notched_square, :bent_three, :ring, :pinched_ring]
+const mixed_kinds: List<Kind> = small_kinds + large_kinds
+
+const handed_kinds: List<Kind> = [
+  :slant,
+  :mirrored_slant,
+  :half,
+  :wedge,
+  :mirrored_wedge,
+  :slant,
+  :redrawn_half,
+]
+
+const ringed_kinds: List<Kind> = [:pinched_ring, :half, :ring, :redrawn_half]
+
+fn draw(kinds: [Kind], edit rng: random.Rng) -> Kind {
+  kinds[min(rng.below(kinds.size), rng.below(kinds.size))]
+}
+
+fn cells_within(corners: Str) -> Cells {
+  (outline, hole) = corners.cut_text("\nhole ")
+  cut_out = if hole is some(inner) { cells_of(model.loop_of(inner)) } else { Cells() }
   cells_of(model.loop_of(outline)).filter(cell => not cut_out.has(cell))
 }
 
-const shapes: List<Cells> = catalog.map(entry => catalog_cells(entry))
+const cells_by_kind: Map<Kind, Cells> = Map.of(Kind.all, kind => (kind, cells_within(kind.corners)))
 
-pub fn sample(seed: Int) -> Sample { pile(seed, List.filled_by(shapes.size, at => at), 0.5) }
+fn Kind.cells(self) -> Cells { cells_by_kind[self] }
+
+pub fn sample(seed: Int) -> Sample { pile(seed, mixed_kinds, chance_of_flips: 0.5) }
 
 // Most of its pieces are slants and wedges of either hand, and some of their twins are face up.
-pub fn marked_sample(seed: Int) -> Sample { marked(pile(seed, [4, 5, 0, 6, 7, 4, 1], 0.8), seed) }
+pub fn marked_sample(seed: Int) -> Sample {
+  marked(pile(seed, handed_kinds, chance_of_flips: 0.8), seed)
+}
 
 // It has rings, whose holes are filled by half squares or are holes in the picture.
-pub fn ringed_sample(seed: Int) -> Sample { marked(pile(seed, [14, 0, 13, 1], 0.8), seed) }
+pub fn ringed_sample(seed: Int) -> Sample {
+  marked(pile(seed, ringed_kinds, chance_of_flips: 0.8), seed)
+}
 
 // Makes about half of the pieces face up.
 pub fn marked(plain: Sample, seed: Int) -> Sample {
@@ -50,17 +90,16 @@ pub fn marked(plain: Sample, seed: Int) -> Sample {
 
 // Piles up random pieces to make a silhouette, which often has holes, necks and parts that only
 // meet at a point. Then it may swap a piece or forbid flips, which often makes it impossible.
-// `kinds` are places in the catalog.
-fn pile(seed: Int, kinds: [Int], chance_of_flips: F64) -> Sample {
-  var rng = random.new(seed), chosen = List<Int>(), silhouette = Cells()
+fn pile(seed: Int, kinds: [Kind], chance_of_flips: F64) -> Sample {
+  var rng = random.new(seed), chosen = List<Kind>(), silhouette = Cells()
   for _ in 0..rng.between(2, 7) {
-    // Repeats and the first kinds, which are small, are favored, as they make for more solutions.
-    fresh = kinds[min(rng.below(kinds.size), rng.below(kinds.size))]
+    // Repeats are favored, as they make for more solutions.
+    fresh = draw(kinds, edit rng)
     kind = if not chosen.is_empty() and rng.chance(0.3) { chosen[0] } else { fresh }
     var room = List<Cells>()
     for spot in model.triangles(0, 3) {
       if not rng.chance(0.2) { continue }
-      room.append(positions(shapes[kind], true, (spot.x, spot.y)))
+      room.append(positions(kind.cells(), true, (spot.x, spot.y)))
     }
 
     room.retain(cells => not cells.any(cell => silhouette.has(cell)))
@@ -72,18 +111,17 @@ fn pile(seed: Int, kinds: [Int], chance_of_flips: F64) -> Sample {
 
   if chosen.is_empty() { return pile(seed + 1, kinds, chance_of_flips) }
   if rng.chance(0.4) {
-    alike =
-      List.filled_by(shapes.size, at => at).filter(at => shapes[at].size == shapes[chosen[0]].size)
+    alike = mixed_kinds.filter(kind => kind.cells().size == chosen[0].cells().size)
     chosen[0] = alike[rng.below(alike.size)]
   }
 
   allows_flips = rng.chance(chance_of_flips)
   var booklet = if allows_flips { "flips yes\n" } else { "flips no\n" }
-  for at, kind in chosen { booklet.add("piece p{at} {catalog[kind]}\n") }
+  for at, kind in chosen { booklet.add("piece p{at} {kind.corners}\n") }
   booklet.add("picture pile {typed(silhouette)}")
   Sample {
     booklet,
-    pieces: chosen.map(kind => shapes[kind]),
+    pieces: chosen.map(kind => kind.cells()),
     silhouette: silhouette.sorted(),
     allows_flips,
   }
@@ -101,7 +139,7 @@ pub fn symmetrical_sample(seed: Int) -> Sample {
   middle = 2 * rng.below(2)
   for _ in 0..30 {
     near = model.triangles(-1, 2)[rng.below(36)]
-    room = positions(shapes[min(rng.below(11), rng.below(11))], true, (near.x, near.y))
+    room = positions(draw(small_kinds, edit rng).cells(), true, (near.x, near.y))
     var images: List<Cells> = [room[rng.below(room.size)]], done = 0
     while done < images.size {
       for pose in poses {
