@@ -1,53 +1,43 @@
 // These try the groups through the search, which is what fills them.
 import ./brute_force { Partition, Sample }
-import ./cell_shapes
 import ./random_puzzles
 import ./samples { copies, puzzle_of, rectangle, tangram }
 import ./search { Limits, Outcome }
-
-// Returns the number of distinct solutions, and the number in all.
-fn count(text: Str) -> (Int, Int) {
-  outcome = search.run(puzzle_of(text), [], Limits { is_distinct: true }, _ => {})
-  expect outcome.ending == :finished
-  (outcome.counted, outcome.found)
-}
+import ./searches { count_distinct, partition_of }
 
 test "the tangram makes its square in one way, with or without flips" {
-  expect count("flips yes\n{tangram}\npicture square {rectangle(4, 4)}") == (1, 8)
-  expect count("flips no\n{tangram}\npicture square {rectangle(4, 4)}") == (1, 4)
+  expect count_distinct("flips yes\n{tangram}\npicture square {rectangle(4, 4)}") == (1, 8)
+  expect count_distinct("flips no\n{tangram}\npicture square {rectangle(4, 4)}") == (1, 4)
 }
 
 test "dominoes have their published counts, though some solutions are symmetrical" {
-  expect count("{copies(8, "d", rectangle(2, 1))}picture p {rectangle(4, 4)}") == (9, 36)
-  expect count("{copies(18, "d", rectangle(2, 1))}picture p {rectangle(6, 6)}") == (930, 6728)
+  expect count_distinct("{copies(8, "d", rectangle(2, 1))}picture p {rectangle(4, 4)}") == (9, 36)
+  expect count_distinct("{copies(18, "d", rectangle(2, 1))}picture p {rectangle(6, 6)}")
+    == (930, 6728)
 }
 
 test "mirror images are alike without flips, even if that swaps two pieces" {
   // The dot is at either end, and the roof between the slants points up or down.
   slants = "piece left 0,0 1,0 2,1 1,1\npiece right 1,0 2,0 1,1 0,1"
   others = "piece dot {rectangle(1, 1)}\npiece roof 0,0 2,0 1,1\npiece a b 0,0 1,0 0,1"
-  expect count("{slants}\n{others}\npicture p {rectangle(5, 1)}") == (1, 4)
+  expect count_distinct("{slants}\n{others}\npicture p {rectangle(5, 1)}") == (1, 4)
 }
 
 test "turning just one part of a solution doesn't make it alike" {
   // The two squares are cut the same way, or opposite ways.
   halves = copies(4, "half", "0,0 1,0 0,1")
-  expect count("{halves}picture p {rectangle(1, 1)}\npart 2,0 3,0 3,1 2,1") == (2, 4)
-  expect count("{halves}picture p {rectangle(1, 1)}\npart 2,1 3,1 3,2 2,2") == (3, 4)
+  expect count_distinct("{halves}picture p {rectangle(1, 1)}\npart 2,0 3,0 3,1 2,1") == (2, 4)
+  expect count_distinct("{halves}picture p {rectangle(1, 1)}\npart 2,1 3,1 3,2 2,2") == (3, 4)
 }
 
 test "it doesn't matter how identical pieces are typed" {
   pieces = "piece plain 0,0 1,0 0,1\npiece spurred 5,5 6,5 9,5 6,5 6,6"
-  expect count("{pieces}\npicture p {rectangle(1, 1)}") == (1, 2)
+  expect count_distinct("{pieces}\npicture p {rectangle(1, 1)}") == (1, 2)
 }
 
-fn solutions(sample: Sample, limits: Limits) -> (List<Partition>, Outcome) {
-  var found = List<Partition>()
-  outcome = search.run(puzzle_of(sample.booklet), [], limits, solution => {
-    found.push(solution.edges.map(edges => cell_shapes.cells_of(edges)).sorted())
-  })
-
-  (found, outcome)
+fn partitions(sample: Sample, limits: Limits) -> (List<Partition>, Outcome) {
+  (found, outcome) = searches.solutions(puzzle_of(sample.booklet), [], limits)
+  (found.map(solution => partition_of(solution)), outcome)
 }
 
 fn firsts_of(sample: Sample, all: [Partition]) -> List<Partition> {
@@ -67,8 +57,8 @@ fn either_sample(seed: Int) -> Sample {
 
 // Returns the number of distinct solutions, and the number in all.
 fn compare_with_brute_force(sample: Sample) -> (Int, Int) {
-  (all, plain) = solutions(sample, Limits {})
-  (distinct, outcome) = solutions(sample, Limits { is_distinct: true })
+  (all, plain) = partitions(sample, Limits {})
+  (distinct, outcome) = partitions(sample, Limits { is_distinct: true })
   for each in all {
     expect distinct.count(kept => brute_force.are_alike(sample.silhouette, each, kept)) == 1
   }
@@ -94,16 +84,16 @@ test "the random puzzles include some whose count can't be found by dividing" {
 
 test "a limit only cuts the distinct solutions short" (seed: u32, limit: u8) {
   sample = either_sample(seed)
-  (distinct, whole) = solutions(sample, Limits { is_distinct: true })
+  (distinct, whole) = partitions(sample, Limits { is_distinct: true })
 
   steps = Int(limit) % (whole.steps + 1)
-  (early, stopped) = solutions(sample, Limits { steps, is_distinct: true })
-  expect early == firsts_of(sample, solutions(sample, Limits { steps }).0)
+  (early, stopped) = partitions(sample, Limits { steps, is_distinct: true })
+  expect early == firsts_of(sample, partitions(sample, Limits { steps }).0)
   expect stopped.counted == early.size
   expect stopped.ending == if steps == whole.steps { :finished } else { :out_of_steps }
 
   wanted = Int(limit) % (distinct.size + 1) + 1
-  (enough, satisfied) = solutions(sample, Limits { solutions: wanted, is_distinct: true })
+  (enough, satisfied) = partitions(sample, Limits { solutions: wanted, is_distinct: true })
   expect enough == distinct.first_items(wanted)
   if satisfied.found < whole.found { expect satisfied.ending == :found_enough }
 }

@@ -2,7 +2,7 @@ import ./arrangement
 import ./puzzle { Placement }
 import ./random_puzzles
 import ./samples { copies, hole, puzzle_of, rectangle }
-import ./search
+import ./searches { parts_of_solutions }
 
 fn rules_out(puzzle: Puzzle, placed: [Placement], allowance: Int = 100_000) -> Bool {
   position = Position.new(puzzle, placed)
@@ -16,16 +16,9 @@ fn rules_out_after(booklet: Str, moves: Str) -> Bool {
   rules_out(puzzle, arrangement.parse(puzzle, moves) catch e { panic("{e.message}") })
 }
 
-// Bit n of `down` says whether piece n is down.
-fn expect_no_part_ruled_out(puzzle: Puzzle, down: Int) -> Int {
-  search.run(puzzle, [], search.Limits { solutions: 5 }, solution => {
-    placed = solution.placements.filter(each => ((down >> each.piece) & 1) == 1)
-    expect not rules_out(puzzle, placed)
-  }).found
-}
-
 test "no part of a solution has an unfillable hole" (seed: u32, down: u8) {
-  _ = expect_no_part_ruled_out(puzzle_of(random_puzzles.ringed_sample(seed).booklet), down)
+  puzzle = puzzle_of(random_puzzles.ringed_sample(seed).booklet)
+  for placed in parts_of_solutions(puzzle, down, most: 5) { expect not rules_out(puzzle, placed) }
 }
 
 const dot = "piece dot {rectangle(1, 1)}"
@@ -53,7 +46,10 @@ test "nor has any part of these, with rings in rings, several islands or a flip"
     )
   )
 
-  for down in 0..(1 << puzzle.pieces.size) { expect expect_no_part_ruled_out(puzzle, down) > 0 }
+  for down in 0..(1 << puzzle.pieces.size) {
+    parts = parts_of_solutions(puzzle, down, most: 5)
+    expect not parts.is_empty() and not parts.any(placed => rules_out(puzzle, placed))
+  }
 }
 
 test "a ring goes around a piece that's down just where it has room" {
@@ -90,12 +86,10 @@ test "a long search with a ring loses no solution" {
   var expected = 0
   for x in 0..5 {
     for y in 0..3 {
-      rest = puzzle_of("{dominoes}picture p {rectangle(7, 5)}{hole(x, y, 3, 3)}")
-      expected += search.run(rest, [], search.Limits {}, _ => {}).found
+      expected += searches.count("{dominoes}picture p {rectangle(7, 5)}{hole(x, y, 3, 3)}")
     }
   }
 
-  whole = puzzle_of("{dominoes}{ring}\n{dot}\npicture p {rectangle(7, 5)}")
-  outcome = search.run(whole, [], search.Limits {}, _ => {})
+  outcome = searches.outcome_of("{dominoes}{ring}\n{dot}\npicture p {rectangle(7, 5)}")
   expect outcome.found == expected and outcome.steps > 3000
 }

@@ -1,7 +1,7 @@
 import ./arrangement
 import ./random_puzzles
 import ./samples { copies, puzzle_of, rectangle }
-import ./search
+import ./searches { parts_of_solutions }
 
 test "a room has to have the area of some of the pieces that are left" {
   pieces = "piece dot {rectangle(1, 1)}\n{copies(2, "bar", rectangle(3, 1))}"
@@ -13,10 +13,9 @@ test "a room has to have the area of some of the pieces that are left" {
 
 test "no part of a solution has a misfit" (seed: u32, down: u8) {
   puzzle = puzzle_of(random_puzzles.sample(seed).booklet)
-  _ = search.run(puzzle, [], search.Limits { solutions: 10 }, solution => {
-    placed = solution.placements.filter(each => ((down >> each.piece) & 1) == 1)
+  for placed in parts_of_solutions(puzzle, down, most: 10) {
     expect not has_misfit(Position.new(puzzle, placed))
-  })
+  }
 }
 
 type Areas = List<u8> where it.size <= 8

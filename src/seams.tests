@@ -3,7 +3,7 @@ import ./model
 import ./random_puzzles
 import ./region { Spot }
 import ./samples { puzzle_of }
-import ./search
+import ./searches { parts_of_solutions }
 
 test "the lengths are those of the triangles' sides that have a cell on just one side" (seed: u32) {
   sample = random_puzzles.sample(seed)
@@ -21,10 +21,9 @@ test "the lengths are those of the triangles' sides that have a cell on just one
 
 test "no part of a solution has an unmatched edge" (seed: u32, down: u8) {
   puzzle = puzzle_of(random_puzzles.sample(seed).booklet)
-  _ = search.run(puzzle, [], search.Limits { solutions: 10 }, solution => {
-    placed = solution.placements.filter(each => ((down >> each.piece) & 1) == 1)
+  for placed in parts_of_solutions(puzzle, down, most: 10) {
     expect not has_unmatched_edge(Position.new(puzzle, placed))
-  })
+  }
 }
 
 test "only the pieces that are left can match an edge" {

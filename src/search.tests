@@ -1,18 +1,9 @@
-import ./brute_force { Partition, Sample }
+import ./brute_force { Sample }
 import ./cell_shapes
 import ./pruning { steps_per_check }
 import ./random_puzzles
 import ./samples { bent_fours, copies, hole, pentominoes, puzzle_of, rectangle, tangram }
-
-fn search(text: Str, limits: Limits = Limits {}) -> Outcome {
-  run(puzzle_of(text), [], limits, _ => {})
-}
-
-fn count(text: Str) -> Int {
-  outcome = search(text)
-  expect outcome.ending == :finished
-  outcome.found
-}
+import ./searches { count, outcome_of, partition_of, solutions }
 
 fn dominoes(width: Int, height: Int) -> Text {
   copies(width * height / 2, "d", rectangle(2, 1)) + "picture floor {rectangle(width, height)}"
@@ -46,16 +37,16 @@ test "a piece can't pass through a neck that's only a point" {
 test "a search that's stopped is never called impossible" {
   // Opposite corners of a chessboard have the same color, so dominoes can't cover the rest.
   board = copies(7, "d", rectangle(2, 1)) + "picture cut 1,0 4,0 4,3 3,3 3,4 0,4 0,1 1,1"
-  whole = search(board)
+  whole = outcome_of(board)
   expect whole.verdict() == :impossible and whole.steps > 1
-  expect search(board, Limits { steps: whole.steps }).verdict() == :impossible
-  expect search(board, Limits { steps: each(0..whole.steps) }).verdict() == :undecided
+  expect outcome_of(board, Limits { steps: whole.steps }).verdict() == :impossible
+  expect outcome_of(board, Limits { steps: each(0..whole.steps) }).verdict() == :undecided
 }
 
 test "a dead end isn't searched again for each way of reaching it" {
   // The halves can be laid in half a million ways, and the bar never fits.
   pieces = copies(38, "half", "0,0 1,0 0,1") + "piece bar {rectangle(6, 1)}"
-  expect search("{pieces}\npicture p {rectangle(5, 5)}", Limits { steps: 1000 }).verdict()
+  expect outcome_of("{pieces}\npicture p {rectangle(5, 5)}", Limits { steps: 1000 }).verdict()
     == :impossible
   expect count(dominoes(6, 6)) == 6728
 }
@@ -66,23 +57,23 @@ test "a part whose area no pieces add up to is soon given up" {
   pieces = copies(right * bottom - 4, "d", rectangle(2, 1)) + copies(2, "block", rectangle(2, 2))
   mirrored = "-1,0 {-1 - right},0 {-1 - right},{bottom} -1,{bottom}"
   booklet = "{pieces}picture p {rectangle(right, bottom)}\npart {mirrored}"
-  expect search(booklet, Limits { steps: 5000 }).verdict() == :impossible
+  expect outcome_of(booklet, Limits { steps: 5000 }).verdict() == :impossible
 }
 
 test "giving up on misfits loses no solution" {
   // Each half has 36 solutions, and a domino that's half in the neck leaves both with an odd area.
   dumbbell = "{rectangle(4, 4)}\npart 4,1 6,1 6,2 4,2\npart 6,0 10,0 10,4 6,4"
-  outcome = search("{copies(17, "d", rectangle(2, 1))}picture p {dumbbell}")
+  outcome = outcome_of("{copies(17, "d", rectangle(2, 1))}picture p {dumbbell}")
   expect outcome.found == 36 * 36 and outcome.steps > 3 * steps_per_check
 }
 
 test "a search stops when it has found enough" {
-  outcome = search(dominoes(4, 4), Limits { solutions: 5 })
+  outcome = outcome_of(dominoes(4, 4), Limits { solutions: 5 })
   expect outcome.found == 5 and outcome.ending == :found_enough
 }
 
 test "different areas end the search at once" {
-  outcome = search("{tangram}\npicture p {rectangle(each(3, 5), 4)}")
+  outcome = outcome_of("{tangram}\npicture p {rectangle(each(3, 5), 4)}")
   expect outcome.verdict() == :impossible and outcome.steps == 0
 }
 
@@ -93,29 +84,18 @@ test "large pieces are no harder than small ones" {
 
 // Returns how many solutions there are.
 fn compare_with_brute_force(sample: Sample) -> Int {
-  var found = List<Partition>()
-  outcome = run(puzzle_of(sample.booklet), [], Limits {}, solution => {
-    expect not solution.placements.any(
-      each => each.pose.is_flipped and sample.face_up.has(each.piece)
-    )
-    found.push(solution.edges.map(edges => cell_shapes.cells_of(edges)).sorted())
-  })
+  (found, outcome) = solutions(puzzle_of(sample.booklet), [], Limits {})
+  placements = found.flat_map(solution => solution.placements)
+  expect not placements.any(each => each.pose.is_flipped and sample.face_up.has(each.piece))
 
   expected = sample.partitions(sample.allows_flips)
-  expect found.sorted() == expected.keys().sorted()
+  expect found.map(solution => partition_of(solution)).sorted() == expected.keys().sorted()
   expect outcome.found == expected.size and outcome.ending == :finished
   expected.size
 }
 
 test "the search finds just what brute force does, and each solution once" (seed: u32) {
   _ = compare_with_brute_force(random_puzzles.sample(seed))
-}
-
-// Returns each solution that the search finds, in order.
-fn solutions(puzzle: Puzzle, placed: [Placement], limits: Limits) -> (List<Solution>, Outcome) {
-  var found = List<Solution>()
-  outcome = run(puzzle, placed, limits, solution => found.push(solution))
-  (found, outcome)
 }
 
 test "a limit only cuts the solutions short, and the search then says so" (seed: u32, limit: u8) {
@@ -190,7 +170,7 @@ test "marking some twins leaves just the solutions that have enough of them unfl
   all = solutions(puzzle_of(booklet), [], Limits {}).0
   marks = each(1, 6, 9, 12)
   expected = all.count(one => one.placements.count(each => not each.pose.is_flipped) >= marks)
-  outcome = search(booklet + List.filled_by(marks, at => "\nfaceup l{11 - at}").join(""))
+  outcome = outcome_of(booklet + List.filled_by(marks, at => "\nfaceup l{11 - at}").join(""))
   expect outcome.found == expected and outcome.ending == :finished
 
   // With twins of both kinds, it goes on long enough to remember dead ends and look for misfits.
@@ -199,7 +179,7 @@ test "marking some twins leaves just the solutions that have enough of them unfl
 
 // Expects a booklet to be impossible with the pentominoes added, and not just by its area.
 fn expect_soon_impossible(booklet: Str) {
-  outcome = search("{pentominoes}\n{booklet}", Limits { steps: 5 * steps_per_check })
+  outcome = outcome_of("{pentominoes}\n{booklet}", Limits { steps: 5 * steps_per_check })
   expect outcome.verdict() == :impossible and outcome.steps > 0
 }
 
@@ -259,6 +239,6 @@ test "so is a hole that only a piece's mirror image would fill, if neither may b
 test "so is a large hole, which many pieces go into but none fill" {
   set_time_limit(120s)
   ring = "piece ring {rectangle(6, 6)}{hole(1, 1, 4, 4)}"
-  outcome = search("flips yes\n{pentominoes}\n{ring}\n{tray(80)}", Limits { steps: 100_000 })
+  outcome = outcome_of("flips yes\n{pentominoes}\n{ring}\n{tray(80)}", Limits { steps: 100_000 })
   expect outcome.verdict() == :impossible
 }
