@@ -1,14 +1,13 @@
-import ./arrangement
 import ./grid { Point, Pose }
 import ./model
 import ./random_puzzles
 import ./region { Spot }
-import ./samples { puzzle_of, rectangle }
+import ./samples { placements_of, puzzle_of, rectangle }
 import ./search
 
 fn explained(booklet: Str, placed: Str) -> List<Text> {
   puzzle = puzzle_of(booklet)
-  placements = arrangement.parse(puzzle, placed) catch e { panic("{e.message}") }
+  placements = placements_of(puzzle, placed)
   find(puzzle, placements).map(fault => fault.explain(puzzle))
 }
 

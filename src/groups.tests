@@ -1,13 +1,13 @@
 // These try the groups through the search, which is what fills them.
 import ./brute_force { Partition, Sample }
 import ./random_puzzles
-import ./samples { copies, puzzle_of, rectangle, tangram }
+import ./samples { copies, mirrored_slant, puzzle_of, rectangle, slant, tangram_square }
 import ./search { Limits, Outcome }
 import ./searches { count_distinct, partition_of }
 
 test "the tangram makes its square in one way, with or without flips" {
-  expect count_distinct("flips yes\n{tangram}\npicture square {rectangle(4, 4)}") == (1, 8)
-  expect count_distinct("flips no\n{tangram}\npicture square {rectangle(4, 4)}") == (1, 4)
+  expect count_distinct("flips yes\n{tangram_square}") == (1, 8)
+  expect count_distinct("flips no\n{tangram_square}") == (1, 4)
 }
 
 test "dominoes have their published counts, though some solutions are symmetrical" {
@@ -18,7 +18,7 @@ test "dominoes have their published counts, though some solutions are symmetrica
 
 test "mirror images are alike without flips, even if that swaps two pieces" {
   // The dot is at either end, and the roof between the slants points up or down.
-  slants = "piece left 0,0 1,0 2,1 1,1\npiece right 1,0 2,0 1,1 0,1"
+  slants = "piece left {slant}\npiece right {mirrored_slant}"
   others = "piece dot {rectangle(1, 1)}\npiece roof 0,0 2,0 1,1\npiece a b 0,0 1,0 0,1"
   expect count_distinct("{slants}\n{others}\npicture p {rectangle(5, 1)}") == (1, 4)
 }

@@ -5,12 +5,12 @@ import ./cell_shapes
 import ./grid { Point, Pose }
 import ./model { Small }
 import ./random_puzzles
-import ./samples { copies, puzzle_of, rectangle, tangram }
+import ./samples { copies, placements_of, puzzle_of, rectangle, slant, tangram_square }
 import ./wording
 
 fn advice_after(placed: Str, max_steps: Int? = none) -> Advice {
-  puzzle = puzzle_of("flips yes\n{tangram}\npicture square {rectangle(4, 4)}")
-  advise(puzzle, arrangement.parse(puzzle, placed) catch e { panic("{e.message}") }, max_steps)
+  puzzle = puzzle_of("flips yes\n{tangram_square}")
+  advise(puzzle, placements_of(puzzle, placed), max_steps)
 }
 
 test "a broken rule comes before any hint" {
@@ -34,24 +34,24 @@ test "a dead end can come after many right moves" {
   // The fourth domino shuts in the square at 0,3.
   puzzle = puzzle_of("{copies(8, "d", rectangle(2, 1))}picture p {rectangle(4, 4)}")
   moves = "d0 at 0,0\nd1 at 0,1\nd2 at 0,2\nd3 at 1,3\nd4 at 2,0"
-  expect advise(puzzle, arrangement.parse(puzzle, moves), none)
+  expect advise(puzzle, placements_of(puzzle, moves), none)
     is :dead_end(some([true, true, true, false, true]))
 }
 
 test "a piece can't take the only place that its face-up twin has" {
-  pair = "0,0 1,0 2,1 1,1\npart 1,2 2,2 1,3 0,3"
-  puzzle = puzzle_of("flips yes\npiece a b 0,0 1,0 2,1 1,1\nfaceup b\npicture p {pair}")
-  expect advise(puzzle, arrangement.parse(puzzle, "a at 0,0"), none) is :dead_end(some([false]))
+  pair = "{slant}\npart 1,2 2,2 1,3 0,3"
+  puzzle = puzzle_of("flips yes\npiece a b {slant}\nfaceup b\npicture p {pair}")
+  expect advise(puzzle, placements_of(puzzle, "a at 0,0"), none) is :dead_end(some([false]))
   expect advise(puzzle, [], none) is :place(_, next)
     and arrangement.line_for(puzzle, next) == "b at 0,0"
-  expect advise(puzzle, arrangement.parse(puzzle, "b flip at 0,2"), none) is :mend([:flipped(1)])
+  expect advise(puzzle, placements_of(puzzle, "b flip at 0,2"), none) is :mend([:flipped(1)])
 }
 
 test "a piece that plugs a neck in the wrong place is soon found out" {
   // The domino leaves 99 squares on one side, and 101 on the other.
   dumbbell = "{rectangle(10, 10)}\npart 10,4 12,4 12,5 10,5\npart 12,0 22,0 22,10 12,10"
   puzzle = puzzle_of("{copies(101, "d", rectangle(2, 1))}picture p {dumbbell}")
-  expect advise(puzzle, arrangement.parse(puzzle, "d0 at 9,4"), 10_000) is :dead_end(some([false]))
+  expect advise(puzzle, placements_of(puzzle, "d0 at 9,4"), 10_000) is :dead_end(some([false]))
 }
 
 test "a stopped search isn't taken as a reason to take back more" {

@@ -4,6 +4,7 @@ import ./brute_force { Sample }
 import ./cell_shapes { Cells, cells_of, posed, positions, shifted, typed }
 import ./grid
 import ./model
+import ./samples
 
 // Several have the same area, and some are the same piece, or its mirror image, drawn another way.
 table Kind       | corners: Str {
@@ -11,8 +12,8 @@ table Kind       | corners: Str {
   redrawn_half   | "3,3 3,2 2,3"
   square         | "0,0 1,0 1,1 0,1"
   roof           | "0,0 2,0 1,1"
-  slant          | "0,0 1,0 2,1 1,1"
-  mirrored_slant | "1,0 2,0 1,1 0,1"
+  slant          | samples.slant
+  mirrored_slant | samples.mirrored_slant
   wedge          | "0,0 2,0 1,1 0,1"
   mirrored_wedge | "0,0 2,0 2,1 1,1"
   large_half     | "0,0 2,0 0,2"

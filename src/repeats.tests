@@ -3,6 +3,7 @@ import ./cell_shapes { Cells }
 import ./model { Small }
 import ./puzzle { Placement }
 import ./random_puzzles
+import ./samples { mirrored_slant, slant }
 
 // Returns what each picture repeats. They're called p0, p1 and so on.
 fn repeats(pictures: [Text], allows_flips: Bool = false) -> List<Text?> {
@@ -25,9 +26,7 @@ test "a repeat names the earliest picture, however each was typed" {
 }
 
 test "a mirror image is a repeat only if flips are allowed" {
-  pictures: List<Text> = [
-    "0,0 1,0 2,1 1,1", "1,0 2,0 1,1 0,1", "1,0 1,1 0,2 0,1", "0,0 1,1 1,2 0,1",
-  ]
+  pictures: List<Text> = [slant, mirrored_slant, "1,0 1,1 0,2 0,1", "0,0 1,1 1,2 0,1"]
   expect repeats(pictures, allows_flips: true) == [none, "p0", "p0", "p0"]
   expect repeats(pictures, allows_flips: false) == [none, none, "p0", "p1"]
 }

@@ -1,7 +1,6 @@
-import ./arrangement
 import ./puzzle { Placement }
 import ./random_puzzles
-import ./samples { copies, hole, puzzle_of, rectangle }
+import ./samples { copies, hole, placements_of, puzzle_of, rectangle }
 import ./searches { parts_of_solutions }
 
 fn rules_out(puzzle: Puzzle, placed: [Placement], allowance: Int = 100_000) -> Bool {
@@ -13,7 +12,7 @@ fn rules_out(puzzle: Puzzle, placed: [Placement], allowance: Int = 100_000) -> B
 
 fn rules_out_after(booklet: Str, moves: Str) -> Bool {
   puzzle = puzzle_of(booklet)
-  rules_out(puzzle, arrangement.parse(puzzle, moves) catch e { panic("{e.message}") })
+  rules_out(puzzle, placements_of(puzzle, moves))
 }
 
 test "no part of a solution has an unfillable hole" (seed: u32, down: u8) {
@@ -22,7 +21,7 @@ test "no part of a solution has an unfillable hole" (seed: u32, down: u8) {
 }
 
 const dot = "piece dot {rectangle(1, 1)}"
-const ring = "piece ring {rectangle(3, 3)}{hole(1, 1, 1, 1)}"
+const ring = "piece ring {samples.ring}"
 const slot = "piece slot {rectangle(5, 3)}{hole(1, 1, 3, 1)}"
 const frame = "piece frame {rectangle(5, 5)}{hole(1, 1, 3, 3)}"
 const zigzag = "hole 1,1 3,1 3,2 4,2 4,3 2,3 2,2 1,2"

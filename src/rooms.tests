@@ -1,13 +1,12 @@
-import ./arrangement
 import ./random_puzzles
-import ./samples { copies, puzzle_of, rectangle }
+import ./samples { copies, placements_of, puzzle_of, rectangle }
 import ./searches { parts_of_solutions }
 
 test "a room has to have the area of some of the pieces that are left" {
   pieces = "piece dot {rectangle(1, 1)}\n{copies(2, "bar", rectangle(3, 1))}"
   puzzle = puzzle_of("{pieces}picture p {rectangle(7, 1)}")
   x = each(0..7)
-  placed = arrangement.parse(puzzle, "dot at {x},0")
+  placed = placements_of(puzzle, "dot at {x},0")
   expect has_misfit(Position.new(puzzle, placed)) == (x % 3 != 0)
 }
 
@@ -35,6 +34,6 @@ test "the totals are those of every choice of areas" (sizes: Areas) {
 test "too many totals are no reason to give up on a picture" {
   bars = List.filled_by(20, at => "piece bar{at} {rectangle(1 << at, 1)}\n").join("")
   puzzle = puzzle_of("{bars}picture p {rectangle((1 << 20) - 1, 1)}")
-  placed = arrangement.parse(puzzle, "bar0 at {1 << 19},0")
+  placed = placements_of(puzzle, "bar0 at {1 << 19},0")
   expect not has_misfit(Position.new(puzzle, placed))
 }

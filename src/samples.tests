@@ -1,6 +1,7 @@
 // Puzzles that several modules' tests use.
+import ./arrangement
 import ./booklet
-import ./puzzle { Puzzle }
+import ./puzzle { Placement, Puzzle }
 
 pub const tangram = """
   piece large1 large2 0,0 4,0 2,2
@@ -9,6 +10,9 @@ pub const tangram = """
   piece diamond 1,0 2,1 1,2 0,1
   piece slant 0,0 2,0 3,1 1,1
   """
+
+// It has no line for flips, so that a test can add its own.
+pub const tangram_square = "{tangram}\npicture square {rectangle(4, 4)}"
 
 pub const pentominoes = """
   piece F 1,0 3,0 3,1 2,1 2,3 1,3 1,2 0,2 0,1 1,1
@@ -32,10 +36,20 @@ pub const bent_fours = """
   piece s 1,0 3,0 3,1 2,1 2,2 0,2 0,1 1,1
   """
 
+// These shapes have no names, so each can be a piece or a picture.
+pub const ring = "{rectangle(3, 3)}{hole(1, 1, 1, 1)}"
+pub const slant = "0,0 1,0 2,1 1,1"
+pub const mirrored_slant = "1,0 2,0 1,1 0,1"
+
 // Returns the puzzle for a booklet's first picture.
 pub fn puzzle_of(text: Str) -> Puzzle {
   book = booklet.parse(text) catch e { panic("line {e.line else 0}: {e.message}") }
   book.puzzle(book.pictures[0])
+}
+
+// Returns the placements in an arrangement that has no mistakes in its text.
+pub fn placements_of(puzzle: Puzzle, text: Str) -> List<Placement> {
+  arrangement.parse(puzzle, text) catch e { panic("line {e.line else 0}: {e.message}") }
 }
 
 // Returns a booklet's line for several of the same piece.

@@ -2,7 +2,10 @@ import ./brute_force { Sample }
 import ./cell_shapes
 import ./pruning { steps_per_check }
 import ./random_puzzles
-import ./samples { bent_fours, copies, hole, pentominoes, puzzle_of, rectangle, tangram }
+import ./samples {
+  bent_fours, copies, hole, mirrored_slant, pentominoes, puzzle_of, rectangle, ring, slant, tangram,
+  tangram_square,
+}
 import ./searches { count, outcome_of, partition_of, solutions }
 
 fn dominoes(width: Int, height: Int) -> Text {
@@ -10,8 +13,8 @@ fn dominoes(width: Int, height: Int) -> Text {
 }
 
 test "the tangram makes its square in eight ways, and half of them need a flip" {
-  expect count("flips yes\n{tangram}\npicture square {rectangle(4, 4)}") == 8
-  expect count("flips no\n{tangram}\npicture square {rectangle(4, 4)}") == 4
+  expect count("flips yes\n{tangram_square}") == 8
+  expect count("flips no\n{tangram_square}") == 4
 }
 
 test "swapping identical pieces isn't a new solution" {
@@ -21,7 +24,6 @@ test "swapping identical pieces isn't a new solution" {
 }
 
 test "a piece can go in another's hole, but not over the silhouette's" {
-  ring = "{rectangle(3, 3)}\nhole 1,1 2,1 2,2 1,2"
   expect count("piece ring {ring}\npiece dot {rectangle(1, 1)}\npicture full {rectangle(3, 3)}")
     == 1
   expect count("piece slab {rectangle(4, 2)}\npicture ring {ring}") == 0
@@ -136,7 +138,7 @@ test "the random puzzles include impossible ones, and ones with one solution or 
 }
 
 test "a face-up piece and its twin are identical, though only one can be flipped" {
-  (left, right) = ("0,0 1,0 2,1 1,1", "1,0 2,0 1,1 0,1")
+  (left, right) = (slant, mirrored_slant)
   twins = "flips yes\npiece a b {left}\nfaceup {each("a", "b")}"
   expect count("{twins}\npicture lefts {left}\npart 0,2 1,2 2,3 1,3") == 1
   expect count("{twins}\npicture left-first {left}\npart 1,2 2,2 1,3 0,3") == 1
@@ -145,7 +147,7 @@ test "a face-up piece and its twin are identical, though only one can be flipped
 }
 
 test "marking a piece that's its own mirror image changes no solution" {
-  booklet = "flips yes\n{tangram}\npicture square {rectangle(4, 4)}"
+  booklet = "flips yes\n{tangram_square}"
   expect solutions(puzzle_of("{booklet}\nfaceup large2 small1 diamond"), [], Limits {})
     == solutions(puzzle_of(booklet), [], Limits {})
 }
@@ -229,16 +231,16 @@ test "holes that can't all be filled are soon found out, whatever is short" {
 }
 
 test "so is a hole that only a piece's mirror image would fill, if neither may be flipped" {
-  ring = "piece ring {rectangle(5, 4)}\nhole 1,1 3,1 3,2 4,2 4,3 2,3 2,2 1,2"
+  frame = "piece ring {rectangle(5, 4)}\nhole 1,1 3,1 3,2 4,2 4,3 2,3 2,2 1,2"
   plug = "piece s 1,0 3,0 3,1 2,1 2,2 0,2 0,1 1,1"
   expect_soon_impossible(
-    "{each("flips no", "flips yes\nfaceup ring s")}\n{ring}\n{plug}\n{tray(80)}"
+    "{each("flips no", "flips yes\nfaceup ring s")}\n{frame}\n{plug}\n{tray(80)}"
   )
 }
 
 test "so is a large hole, which many pieces go into but none fill" {
   set_time_limit(120s)
-  ring = "piece ring {rectangle(6, 6)}{hole(1, 1, 4, 4)}"
-  outcome = outcome_of("flips yes\n{pentominoes}\n{ring}\n{tray(80)}", Limits { steps: 100_000 })
+  frame = "piece ring {rectangle(6, 6)}{hole(1, 1, 4, 4)}"
+  outcome = outcome_of("flips yes\n{pentominoes}\n{frame}\n{tray(80)}", Limits { steps: 100_000 })
   expect outcome.verdict() == :impossible
 }

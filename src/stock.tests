@@ -1,4 +1,4 @@
-import ./samples { puzzle_of }
+import ./samples { mirrored_slant, puzzle_of, slant }
 
 // Returns the size of each kind, and the number of stamps.
 fn sorted_out(pieces: Str) -> (List<Int>, Int) {
@@ -24,7 +24,7 @@ test "identical pieces are one kind, however they're drawn" {
 }
 
 test "mirror images are identical only if flips are allowed" {
-  pieces = "piece left 0,0 1,0 2,1 1,1\npiece right 1,0 2,0 1,1 0,1"
+  pieces = "piece left {slant}\npiece right {mirrored_slant}"
   expect sorted_out("flips no\n{pieces}") == ([1, 1], 4)
   expect sorted_out("flips yes\n{pieces}") == ([2], 4)
 }

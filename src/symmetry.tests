@@ -1,6 +1,6 @@
 import ./brute_force
 import ./random_puzzles
-import ./samples { puzzle_of, rectangle }
+import ./samples { puzzle_of, rectangle, ring, slant }
 
 // Counts the one that moves nothing too.
 fn count(corners: Str) -> Int {
@@ -12,12 +12,12 @@ test "mirrors can be straight or diagonal, and a shape can have turns but no mir
   expect count(rectangle(3, 2)) == 4
   expect count("0,1 1,0 2,1") == 2
   expect count("0,0 1,0 0,1") == 2
-  expect count("0,0 1,0 2,1 1,1") == 2
+  expect count(slant) == 2
   expect count("0,0 2,0 1,1 0,1") == 1
 }
 
 test "holes and separate parts have to match too" {
-  expect count("{rectangle(3, 3)}\nhole 1,1 2,1 2,2 1,2") == 8
+  expect count(ring) == 8
   expect count("{rectangle(4, 4)}\nhole 1,1 2,1 2,2 1,2") == 2
   expect count("{rectangle(1, 1)}\npart 2,0 3,0 3,1 2,1") == 4
   expect count("{rectangle(1, 1)}\npart 2,1 3,1 3,2 2,2") == 2

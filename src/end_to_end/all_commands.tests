@@ -1,6 +1,6 @@
 // What several commands have in common: --flips, --max-steps and their output.
 import server/scenarios { run_command, start_command, write_file }
-import /src/samples { copies, rectangle }
+import /src/samples { copies, mirrored_slant, rectangle, slant }
 import ./harness { prints, with_tool }
 
 test "every command obeys --flips, or else the booklet" with scenarios {
@@ -13,7 +13,7 @@ test "every command obeys --flips, or else the booklet" with scenarios {
       ("flips yes", " --flips no", false),
     )
 
-    write_file("book", "{line}\npiece slant 0,0 1,0 2,1 1,1\npicture mirrored 1,0 2,0 1,1 0,1")
+    write_file("book", "{line}\npiece slant {slant}\npicture mirrored {mirrored_slant}")
     write_file("mine", "slant flip at 0,0")
     for command in [
       "verify book",

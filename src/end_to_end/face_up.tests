@@ -1,9 +1,9 @@
 // What each command does about face-up pieces.
 import server/scenarios { run_command, write_file }
-import /src/samples { rectangle, tangram }
+import /src/samples { rectangle, slant, tangram_square }
 import ./harness { prints, refuses, survey, with_tool }
 
-const wedge_and_slant = "piece wedge 0,0 2,0 1,1 0,1\npiece slant 0,0 1,0 2,1 1,1"
+const wedge_and_slant = "piece wedge 0,0 2,0 1,1 0,1\npiece slant {slant}"
 
 fn write_strip(face_up: Str) {
   pieces = "{wedge_and_slant}\npiece tip 0,0 1,0 0,1"
@@ -75,7 +75,7 @@ test "check and hint refuse a flip of a face-up piece" with scenarios {
 
 test "a count and a dead end name the face-up pieces" with scenarios {
   with_tool(() => {
-    write_file("book", "flips yes\n{tangram}\nfaceup slant\npicture square {rectangle(4, 4)}")
+    write_file("book", "flips yes\n{tangram_square}\nfaceup slant")
     scope = "on the grid with quarter turns and flips (face up: slant)"
     expect run_command("count book square") == prints(0, "square: 4 solutions {scope}")
     expect run_command("count book square --distinct")

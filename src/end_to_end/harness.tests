@@ -2,10 +2,11 @@
 // This has what they share.
 import server/scenarios { CommandResult, read_file, run_command, write_file }
 import /src/main
+import /src/samples { slant }
 
 pub const shapes = """
   piece half1 half2 0,0 1,0 0,1
-  piece slant 0,0 1,0 2,1 1,1
+  piece slant {slant}
   picture bar 0,0 2,0 2,1 0,1
   picture ramp 0,0 2,0 3,1 1,1
   picture mirrored 1,0 3,0 2,1 0,1

@@ -1,6 +1,6 @@
 // The hint command: its levels, and what it says about the pieces that are down.
 import server/scenarios { run_command, write_file }
-import /src/samples { rectangle, tangram }
+import /src/samples { tangram_square }
 import ./harness { prints, with_tool }
 
 test "each level of hint gives away a little more" with scenarios {
@@ -73,7 +73,7 @@ test "a hint explains a broken rule, and not what's only unfinished" with scenar
 
 test "a dead end names just the pieces to take back" with scenarios {
   with_tool(() => {
-    write_file("book", "flips yes\n{tangram}\npicture square {rectangle(4, 4)}")
+    write_file("book", "flips yes\n{tangram_square}")
     write_file("mine", "small1 turn 180 at 2,3\nlarge1 at 0,1\nsmall2 at 0,0")
     dead_end = "This is a dead end: it can't be finished on the grid with quarter turns and flips."
     expect run_command("hint book square --from mine")
@@ -85,8 +85,7 @@ test "a dead end names just the pieces to take back" with scenarios {
 
 test "a dead end leaves the right moves that came after a wrong one" with scenarios {
   with_tool(() => {
-    pictures = "picture square {rectangle(4, 4)}\npicture mountain 4,0 8,4 0,4"
-    write_file("book", "flips yes\n{tangram}\n{pictures}")
+    write_file("book", "flips yes\n{tangram_square}\npicture mountain 4,0 8,4 0,4")
     dead_end = "This is a dead end: it can't be finished on the grid with quarter turns and flips."
     write_file(
       "mine",

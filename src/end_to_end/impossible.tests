@@ -1,10 +1,9 @@
 // Pictures and dead ends that would take very long, if the search didn't give up on them early.
 import server/scenarios { run_command, write_file }
-import /src/samples { bent_fours, pentominoes, rectangle }
+import /src/samples { bent_fours, pentominoes, rectangle, ring }
 import ./harness { prints, survey, with_tool }
 
-const pentominoes_and_ring =
-  "flips yes\n{pentominoes}\npiece ring {rectangle(3, 3)}\nhole 1,1 2,1 2,2 1,2"
+const pentominoes_and_ring = "flips yes\n{pentominoes}\npiece ring {ring}"
 
 test "a slanted hole that no piece could line is soon found impossible" with scenarios {
   with_tool(() => {

@@ -1,15 +1,15 @@
 // The survey command: its counts and limits, its remarks on flips, and repeats.
 import server/scenarios
-import /src/samples { copies, rectangle, tangram }
+import /src/samples { copies, mirrored_slant, rectangle, slant, tangram, tangram_square }
 import ./harness { one, prints, survey, with_tool }
 
-const slant_and_tip = "piece slant 0,0 1,0 2,1 1,1\npiece tip 0,0 1,0 0,1"
+const slant_and_tip = "piece slant {slant}\npiece tip 0,0 1,0 0,1"
 
 test "a survey counts each picture's distinct solutions" with scenarios {
   with_tool(() => {
     book = """
-      piece left 0,0 1,0 2,1 1,1
-      piece right 1,0 2,0 1,1 0,1
+      piece left {slant}
+      piece right {mirrored_slant}
       piece big 0,0 2,0 1,1
       piece tip1 tip2 0,0 1,0 0,1
       picture bar 0,0 4,0 4,1 0,1
@@ -128,7 +128,7 @@ test "a survey says which pictures need a flip" with scenarios {
 test "a stopped search for flips leaves the picture's own answer as it is" with scenarios {
   with_tool(() => {
     // Without flips the slant fits nowhere, which takes no steps to find out.
-    book = "piece slant 0,0 1,0 2,1 1,1\npicture mirrored 1,0 2,0 1,1 0,1"
+    book = "piece slant {slant}\npicture mirrored {mirrored_slant}"
     expect survey(book, "--max-steps 0") == prints(1, """
       mirrored: impossible on the grid with quarter turns and no flips; flips undecided
       Built 0 of 1 picture. Unique: 0. Repeats: 0.
@@ -140,7 +140,7 @@ test "a stopped search for flips leaves the picture's own answer as it is" with 
 
 test "a survey exits with 3 if just the search without flips was stopped" with scenarios {
   with_tool(() => {
-    book = "flips yes\n{tangram}\npicture square {rectangle(4, 4)}"
+    book = "flips yes\n{tangram_square}"
     expect survey(book, "-n 1 --max-steps 15") == prints(3, """
       square: at least 1 distinct solution; flips undecided
       Built 1 of 1 picture. Unique: 0. Repeats: 0.

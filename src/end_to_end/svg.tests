@@ -1,7 +1,7 @@
 // What an SVG shows. svg_files.tests has where it may be written.
 import server/scenarios { read_file, run_command, write_file }
 import /src/model { Small }
-import /src/samples { rectangle }
+import /src/samples { mirrored_slant, rectangle, slant }
 import ./harness { svg_from, with_tool }
 
 // Each has its width in a broad sans-serif font, as a share of the font's size.
@@ -108,7 +108,7 @@ test "a survey draws the same answer sheet as verify" with scenarios {
 
 test "an answer sheet says under which rules a picture is impossible" with scenarios {
   with_tool(() => {
-    write_file("book", "piece a 0,0 1,0 2,1 1,1\npicture west 1,0 2,0 1,1 0,1")
+    write_file("book", "piece a {slant}\npicture west {mirrored_slant}")
     sheet = svg_from("verify book")
     expect sheet.contains(">west: impossible</text>")
     expect sheet.contains(">on the grid with quarter turns and no flips</text>")
