@@ -108,6 +108,16 @@ fn add_guesses(puzzle: Puzzle, seed: Int, count: Int, edit placed: List<Placemen
   }
 }
 
+// Returns the moves that can be finished along with the earlier ones that stay.
+fn kept_by_brute_force(sample: Sample, placed: [Placement]) -> List<Placement> {
+  var kept = List<Placement>()
+  for move in placed {
+    if sample.can_finish(copy kept + [move]) { kept.push(move) }
+  }
+
+  kept
+}
+
 // The player makes `right` moves from a solution, if there is one, and then guesses. Returns the
 // advice with no limit, after trying every limit that's low enough to stop a search.
 fn compare_with_brute_force(sample: Sample, seed: Int, right: Size, guesses: Int) -> Advice {
@@ -126,12 +136,8 @@ fn compare_with_brute_force(sample: Sample, seed: Int, right: Size, guesses: Int
       expect fills_corner(sample, puzzle, placed, next, corner)
     }
     :dead_end(some(stays)) => {
-      var kept = List<Placement>()
-      for at, move in placed {
-        expect stays[at] == sample.can_finish(copy kept + [move])
-        if stays[at] { kept.push(move) }
-      }
-
+      kept = kept_by_brute_force(sample, placed)
+      expect stays == placed.map(move => kept.has(move))
       expect kept.size < placed.size and sample.can_finish(kept)
     }
     :no_solution(outcome) => expect not sample.can_finish([]) and outcome.verdict() == :impossible
@@ -183,15 +189,8 @@ test "a dead end names just the pieces that can't stay with the earlier ones tha
   rng.shuffle(edit placed)
   :dead_end(way) = advise(puzzle, placed, none) else return
 
-  var kept = List<Placement>(), names = List<Text>()
-  for move in placed {
-    if sample.can_finish(copy kept + [move]) {
-      kept.push(move)
-    } else {
-      names.push("p{move.piece}")
-    }
-  }
-
+  kept = kept_by_brute_force(sample, placed)
+  names = placed.filter(move => not kept.has(move)).map(move => "p{move.piece}")
   expect wording.what_to_take_back(puzzle, placed, way)
     == "Take back {names.join(", ")}, and it can be finished."
 }
