@@ -3,7 +3,12 @@ import ./samples { puzzle_of }
 
 fn two_pieces() -> Puzzle { puzzle_of("piece a flip 0,0 1,0 0,1\npicture p 0,0 1,0 0,1") }
 
-test "what's written reads back the same" (is_second: Bool, pose: Pose, x: i16, y: i16) {
+test "a placement that's written reads back the same" (
+  is_second: Bool,
+  pose: Pose,
+  x: i16,
+  y: i16,
+) {
   placement = Placement { piece: Int(is_second), pose, at: Point { x, y } }
   expect parse(two_pieces(), line_for(two_pieces(), placement)) == [placement]
 }
@@ -19,7 +24,7 @@ fn mistake_in(text: Str) -> Text {
   "none"
 }
 
-test "each mistake names its line" {
+test "each mistake in an arrangement names its line" {
   expect mistake_in("\nb at 0,0") == "2: the booklet has no piece called \"b\""
   expect mistake_in("a turn 45 at 0,0") == "1: a turn has to be 0, 90, 180 or 270, but found \"45\""
   expect mistake_in("a at 0.5,0")

@@ -44,7 +44,7 @@ fn mistake_in(text: Str) -> Text {
   "none"
 }
 
-test "each mistake names its line" {
+test "each mistake in a booklet names its line" {
   piece = "piece a 0,0 1,0 0,1\n"
   for (text, expected) in [
     ("", "0: the booklet has no pieces"),

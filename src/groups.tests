@@ -30,7 +30,7 @@ test "turning just one part of a solution doesn't make it alike" {
   expect count_distinct("{halves}picture p {rectangle(1, 1)}\npart 2,1 3,1 3,2 2,2") == (3, 4)
 }
 
-test "it doesn't matter how identical pieces are typed" {
+test "solutions are alike however their identical pieces are typed" {
   pieces = "piece plain 0,0 1,0 0,1\npiece spurred 5,5 6,5 9,5 6,5 6,6"
   expect count_distinct("{pieces}\npicture p {rectangle(1, 1)}") == (1, 2)
 }
@@ -73,11 +73,13 @@ test "every solution is alike to just one that's distinct, the first of its grou
   _ = compare_with_brute_force(either_sample(seed))
 }
 
-test "that's so too if a face-up piece rules out some of a group" (seed: u32) {
+test "a group has just one distinct solution, even if a face-up piece rules out part of it" (
+  seed: u32,
+) {
   _ = compare_with_brute_force(random_puzzles.marked(random_puzzles.symmetrical_sample(seed), seed))
 }
 
-test "the random puzzles include some whose count can't be found by dividing" {
+test "the random puzzles include some whose distinct count can't be found by dividing" {
   counts = List.filled_by(60, seed => compare_with_brute_force(either_sample(seed)))
   expect counts.count(((distinct, all)) => distinct > 0 and all % distinct != 0) >= 5
 }

@@ -68,7 +68,7 @@ test "which of two pieces that clash stays depends on their order" {
   ) is :dead_end(some([true, false]))
 }
 
-test "a stopped search for a later piece names none" {
+test "a dead end names no piece if the search for a later one was stopped" {
   moves = "large1 at 0,1\nsmall1 turn 180 at 2,3"
   expect advice_after(moves) is :dead_end(some([false, true]))
   expect advice_after("large1 at 0,1", max_steps: 15) is :dead_end(some([false]))
@@ -165,12 +165,20 @@ test "advice on a player's own moves agrees with brute force" (seed: u32) {
   _ = compare_with_brute_force(random_puzzles.sample(seed), seed, right: 0, guesses: 2)
 }
 
-test "so does advice after some right moves" (seed: u32, right: Small, guesses: Small) {
+test "advice after some right moves agrees with brute force" (
+  seed: u32,
+  right: Small,
+  guesses: Small,
+) {
   set_time_limit(120s)
   _ = compare_with_brute_force(random_puzzles.sample(seed), seed, right, guesses)
 }
 
-test "so does advice with face-up pieces" (seed: u32, right: Small, guesses: Small) {
+test "advice with face-up pieces agrees with brute force" (
+  seed: u32,
+  right: Small,
+  guesses: Small,
+) {
   set_time_limit(120s)
   _ = compare_with_brute_force(random_puzzles.marked_sample(seed), seed, right, guesses)
 }

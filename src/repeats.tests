@@ -31,7 +31,7 @@ test "a mirror image is a repeat only if flips are allowed" {
   expect repeats(pictures, allows_flips: false) == [none, none, "p0", "p1"]
 }
 
-test "holes and separate parts have to match too" {
+test "a repeat has to match in its holes and separate parts" {
   (square, half) = ("0,0 4,0 4,4 0,4", "0,0 1,0 0,1")
   expect repeats(["{square}\nhole 1,1 2,1 1,2", "{square}\nhole 2,2 3,2 2,3", square])
     == [none, none, none]

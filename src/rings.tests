@@ -27,7 +27,7 @@ const frame = "piece frame {rectangle(5, 5)}{hole(1, 1, 3, 3)}"
 const zigzag = "hole 1,1 3,1 3,2 4,2 4,3 2,3 2,2 1,2"
 const mirrored = "1,0 3,0 3,1 2,1 2,2 0,2 0,1 1,1"
 
-test "nor has any part of these, with rings in rings, several islands or a flip" {
+test "no part of a solution with nested rings, several islands or a flip has an unfillable hole" {
   set_time_limit(120s)
   puzzle = puzzle_of(
     each(
@@ -66,7 +66,7 @@ test "two islands have to be as far apart as the holes are" {
   expect rules_out_after(booklet, "a at {far},{far}\nb at {x * far},{far}") == (x != 3)
 }
 
-test "a trial that's cut short rules nothing out" {
+test "a trial of a ring's holes that's cut short rules nothing out" {
   puzzle = puzzle_of("{frame}\n{copies(4, "d", rectangle(2, 1))}picture p {rectangle(6, 4)}")
   expect rules_out(puzzle, []) and not rules_out(puzzle, [], allowance: each(0, 1, 2))
 

@@ -19,7 +19,7 @@ test "no part of a solution has a misfit" (seed: u32, down: u8) {
 
 type Areas = List<u8> where it.size <= 8
 
-test "the totals are those of every choice of areas" (sizes: Areas) {
+test "the possible totals are those of every choice of areas" (sizes: Areas) {
   areas = sizes.map(size => i128(size % 9) + 1)
   var expected = Set<i128>()
   for choice in 0..(1 << areas.size) {

@@ -5,7 +5,7 @@ import ./region { Spot }
 import ./samples { puzzle_of }
 import ./searches { parts_of_solutions }
 
-test "the lengths are those of the triangles' sides that have a cell on just one side" (seed: u32) {
+test "an outline is as long as the triangles' sides that have a cell on just one side" (seed: u32) {
   sample = random_puzzles.sample(seed)
   var across = 0, aslant = 0
   for (x, y) in sample.silhouette {

@@ -152,7 +152,7 @@ test "marking a piece that's its own mirror image changes no solution" {
     == solutions(puzzle_of(booklet), [], Limits {})
 }
 
-test "with face-up pieces too, the search finds just what brute force does" (seed: u32) {
+test "with face-up pieces, the search finds just what brute force does" (seed: u32) {
   _ = compare_with_brute_force(random_puzzles.marked_sample(seed))
 }
 
@@ -230,7 +230,7 @@ test "holes that can't all be filled are soon found out, whatever is short" {
   expect_soon_impossible("flips yes\n{pieces}\n{tray(area)}{holes}")
 }
 
-test "so is a hole that only a piece's mirror image would fill, if neither may be flipped" {
+test "a hole that only a forbidden flip would fill is soon found out" {
   frame = "piece ring {rectangle(5, 4)}\nhole 1,1 3,1 3,2 4,2 4,3 2,3 2,2 1,2"
   plug = "piece s 1,0 3,0 3,1 2,1 2,2 0,2 0,1 1,1"
   expect_soon_impossible(
@@ -238,7 +238,7 @@ test "so is a hole that only a piece's mirror image would fill, if neither may b
   )
 }
 
-test "so is a large hole, which many pieces go into but none fill" {
+test "a large hole that many pieces go into, but none fill, is soon found out" {
   set_time_limit(120s)
   frame = "piece ring {rectangle(6, 6)}{hole(1, 1, 4, 4)}"
   outcome = outcome_of("flips yes\n{pentominoes}\n{frame}\n{tray(80)}", Limits { steps: 100_000 })

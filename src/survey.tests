@@ -17,12 +17,12 @@ test "the remark on flips is what brute force finds" (seed: u32) {
   expect examine_sample(seed).remark == remark_by_brute_force(random_puzzles.sample(seed))
 }
 
-test "with face-up pieces, it's about flipping the others" (seed: u32) {
+test "with face-up pieces, the remark on flips is about flipping the others" (seed: u32) {
   sample = random_puzzles.marked_sample(seed)
   expect examine(puzzle_of(sample.booklet), none, none).remark == remark_by_brute_force(sample)
 }
 
-test "the random puzzles include both remarks" {
+test "the random puzzles include both remarks on flips" {
   remarks = List.filled_by(60, seed => remark_by_brute_force(random_puzzles.sample(seed)))
   expect remarks == List.filled_by(60, seed => examine_sample(seed).remark)
   expect remarks.has(:needs_a_flip) and remarks.has(:flip_would_solve)

@@ -16,14 +16,14 @@ test "mirrors can be straight or diagonal, and a shape can have turns but no mir
   expect count("0,0 2,0 1,1 0,1") == 1
 }
 
-test "holes and separate parts have to match too" {
+test "a symmetry has to match holes and separate parts" {
   expect count(ring) == 8
   expect count("{rectangle(4, 4)}\nhole 1,1 2,1 2,2 1,2") == 2
   expect count("{rectangle(1, 1)}\npart 2,0 3,0 3,1 2,1") == 4
   expect count("{rectangle(1, 1)}\npart 2,1 3,1 3,2 2,2") == 2
 }
 
-test "it doesn't matter how a shape is typed, or where it is" {
+test "a shape's symmetries don't depend on how it's typed, or where it is" {
   expect count("0,0 1,0 3,0 3,3 0,3") == 8
   expect count("0,0 3,0 9,0 3,0 3,3 0,3") == 8
   expect count("0,0 3,0 0,3\npart 3,0 3,3 0,3") == 8
