@@ -1,6 +1,6 @@
 // The hint command: its levels, and what it says about the pieces that are down.
 import server/scenarios { run_command, write_file }
-import /src/samples { tangram_square }
+import /src/samples { rectangle, ring, tangram_square }
 import ./harness { prints, with_tool }
 
 test "each level of hint gives away a little more" with scenarios {
@@ -57,6 +57,31 @@ test "a hint builds on the player's pieces, or says why it can't" with scenarios
   })
 }
 
+test "a hint can put a ring around a piece that's down" with scenarios {
+  with_tool(() => {
+    pieces = "piece ring {ring}\npiece dot {rectangle(1, 1)}\npiece bar {rectangle(3, 1)}"
+    write_file("book", "{pieces}\npicture tray {rectangle(4, 3)}")
+    write_file("mine", "dot at 2,1\nbar turn 90 at 0,0\n")
+    expect run_command("hint book tray --level 3 --from mine") == prints(0, """
+        0   1   2   3   4
+      0 +---*-----------+
+        |C C|A A A A A A|
+      1 |   |   +---+   |
+        |C C|A A|B B|A A|
+      2 |   |   +---+   |
+        |C C|A A A A A A|
+      3 +---+-----------+
+      ring at 1,0         # A
+      dot at 2,1          # B
+      bar turn 90 at 0,0  # C
+
+      Hint 1: Fill the corner at 1,0, which is marked *.
+      Hint 2: Use the piece ring.
+      Hint 3: ring at 1,0
+      """)
+  })
+}
+
 test "a hint explains a broken rule, and not what's only unfinished" with scenarios {
   with_tool(() => {
     refused = run_command("hint shapes bar --from -", input: "slant at 0,0\nhalf1 turn 90 at 0,0")
@@ -78,6 +103,11 @@ test "a dead end names just the pieces to take back" with scenarios {
     dead_end = "This is a dead end: it can't be finished on the grid with quarter turns and flips."
     expect run_command("hint book square --from mine")
       == prints(1, "{dead_end}\nTake back large1, small2, and it can be finished.")
+    expect run_command("hint book square --from mine --max-steps 15")
+      == prints(1, "{dead_end}\nThe search for how many to take back was stopped.")
+
+    // Here it's the search for a piece after the wrong one that's stopped.
+    write_file("mine", "large1 at 0,1\nsmall1 turn 180 at 2,3")
     expect run_command("hint book square --from mine --max-steps 15")
       == prints(1, "{dead_end}\nThe search for how many to take back was stopped.")
   })

@@ -1,6 +1,6 @@
 // Pictures and dead ends that would take very long, if the search didn't give up on them early.
 import server/scenarios { run_command, write_file }
-import /src/samples { bent_fours, pentominoes, rectangle, ring }
+import /src/samples { bent_fours, hole, pentominoes, rectangle, ring }
 import ./harness { prints, survey, with_tool }
 
 const pentominoes_and_ring = "flips yes\n{pentominoes}\npiece ring {ring}"
@@ -32,6 +32,19 @@ test "a ring that no piece fits into is soon found impossible" with scenarios {
     expect survey(book, "--max-steps 5000") == prints(1, """
       q: impossible on the grid with quarter turns and flips
       Built 0 of 1 picture. Unique: 0. Repeats: 0.
+      """)
+  })
+}
+
+test "a ring whose hole can't be filled is found out at the search's first check" with scenarios {
+  with_tool(() => {
+    pieces = "{pentominoes}\n{bent_fours}\npiece ring {rectangle(4, 4)}{hole(1, 1, 2, 2)}"
+    pictures = "picture tray {rectangle(12, 7)}\npicture small 0,0 3,0 0,3"
+    write_file("book", "flips yes\n{pieces}\n{pictures}")
+    expect run_command("verify book") == prints(1, """
+      tray: impossible on the grid with quarter turns and flips. The search finished after 1,001 steps.
+      small: impossible on the grid with quarter turns and flips. The pieces have area 84, and the silhouette 4.5.
+      Built 0 of 2 pictures.
       """)
   })
 }

@@ -27,6 +27,25 @@ test "solve draws a solution, and lists its placements" with scenarios {
   })
 }
 
+test "solve scales a wide drawing down, and says so" with scenarios {
+  with_tool(() => {
+    pieces = "piece long 0,0 32,0 30,2 0,2\npiece tip 2,0 2,2 0,2"
+    write_file("book", "{pieces}\npicture plank {rectangle(32, 2)}")
+    expect run_command("solve book plank") == prints(0, """
+      Solution 1
+        0   2   4   6   8   10  12  14  16  18  20  22  24  26  28  30  32
+      0 +---------------------------------------------------------------+
+        |A A A A A A A A A A A A A A A A A A A A A A A A A A A A A A A/B|
+      2 +-----------------------------------------------------------+---+
+      (This is at a scale of 1 to 2, so details may be lost.)
+      long at 0,0  # A
+      tip at 30,0  # B
+
+      plank: at least 1 solution
+      """)
+  })
+}
+
 test "solve can list every solution" with scenarios {
   with_tool(() => {
     expect run_command("solve one square --plain {each("--all", "-n 2", "-n 3")}") == prints(0, """
