@@ -19,6 +19,13 @@ expect_text() {
   grep -qF -- "$2" "$1" || { echo "expected '$2' in $1, but got: $(cat "$1")"; exit 1; }
 }
 
+# README.md shows this booklet, and what verify prints for it.
+expect_exit 1 "$PROGRAM" verify "$examples/first.txt"
+cat "$examples/first.txt" out | while read -r line; do
+  expect_text "$examples/../README.md" "$line"
+done
+expect_text out 'Built 1 of 2 pictures.'
+
 expect_exit 1 "$PROGRAM" verify "$examples/tangram.txt"
 expect_text out 'window: impossible'
 expect_text out 'Built 5 of 6 pictures.'
