@@ -91,7 +91,8 @@ pub fn advise(puzzle: Puzzle, placed: [Placement], max_steps: Int?) -> Advice {
 // The pieces are judged in order. One stays if the picture can be finished with it and the earlier
 // ones that stay. All those before the first wrong one do, so they need no searches of their own.
 fn way_back(puzzle: Puzzle, placed: [Placement], max_steps: Int?) -> Advice {
-  proved require not placed.is_empty() and verdict_from(puzzle, placed, max_steps) == :impossible
+  proved require not placed.is_empty()
+  proved require verdict_from(puzzle, placed, max_steps) == :impossible
   claim match result {
     :dead_end(some(stays)) => is_way_back(puzzle, placed, stays, max_steps)
     :dead_end(none) => true
@@ -122,9 +123,11 @@ type Blame =
   // A search that would have told was stopped.
   | unknown
 
-// It takes pieces off from the end, since a search with more of them down is far quicker.
+// Takes pieces off from the end until the rest can be finished. Starting there is far quicker, as a
+// search with more pieces down has less to try.
 fn find_blame(puzzle: Puzzle, placed: [Placement], max_steps: Int?) -> Blame {
-  proved require not placed.is_empty() and verdict_from(puzzle, placed, max_steps) == :impossible
+  proved require not placed.is_empty()
+  proved require verdict_from(puzzle, placed, max_steps) == :impossible
   claim match result {
     :picture(_) => verdict_from(puzzle, placed[..0], max_steps) == :impossible
     :move(index) => index < placed.size
@@ -134,7 +137,7 @@ fn find_blame(puzzle: Puzzle, placed: [Placement], max_steps: Int?) -> Blame {
     :unknown => true
   }
 
-  var was_dead_end = true  // Whether that's known of the pieces that were tried last.
+  var was_dead_end = true  // Whether the search with one more piece down proved it a dead end.
   for count in reverse 1..placed.size {
     invariant was_dead_end == (verdict_from(puzzle, placed[..count], max_steps) == :impossible)
 

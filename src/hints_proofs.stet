@@ -11,7 +11,8 @@ proof fn all_stay(placed: [Placement], stays: [Bool]) {
 
 // It's right to keep all the pieces before the first wrong one, and to take that one back.
 proof fn starts_right(puzzle: Puzzle, placed: [Placement], stays: [Bool], max_steps: Int?) {
-  require stays.size < placed.size, every each in stays { each }
+  require stays.size < placed.size <= Size.max_items()
+  require every each in stays { each }
   require verdict_from(puzzle, placed[..stays.size + 1], max_steps) == :impossible
 
   claim staying(placed, stays + [false]) == placed[..stays.size]
@@ -28,7 +29,8 @@ proof fn judges_next(
   does_stay: Bool,
   max_steps: Int?,
 ) {
-  require stays.size < placed.size, all_must_go(puzzle, placed, stays, max_steps)
+  require stays.size < placed.size <= Size.max_items()
+  require all_must_go(puzzle, placed, stays, max_steps)
   require does_stay or must_go(puzzle, placed, stays, max_steps)
 
   claim all_must_go(puzzle, placed, stays + [does_stay], max_steps)
@@ -38,4 +40,7 @@ proof fn judges_next(
     } else {
       staying(placed, stays)
     }
+
+  // Each piece is judged by just the part of the list before it, and those parts are as they were.
+  prove every at in 0..=stays.size { (stays + [does_stay])[..at] == stays[..at] }
 }
